@@ -1,0 +1,45 @@
+# Notes
+
+## Open questions
+The brief leaves these open. Each has the answer that the app gives today.
+
+1. **May anything be published while a count is tied?** A tied count has no winner, and nobody can give it one. If the other count has a winner, the editor may publish that with a reason, and the edition still shows the tie. That holds even if the assembled reading is one of the tied whole readings. The editor may also publish the character as unresolved, with no reading.
+2. **Does the editor vote?** No. An editor who could enter a reading could break a tie, or take the label off an assembled reading. A scholar who becomes an editor keeps their earlier readings, but can't change them.
+3. **Is there a quorum?** No. "Most supported" means more votes than any other, and needn't be a majority. The editor is shown who hasn't entered a reading, and decides when to publish.
+4. **Do members see work in progress?** Not until a character's first edition. From then on they see all of its readings, even later ones, so publishing early hides nobody.
+
+## Rules that always hold
+| Who | Sees | Does |
+|-|-|-|
+| A visitor | The sign-in page | Nothing. The group is by invitation |
+| A member | Every character, every edition, and the readings of published characters | Reads, prints and downloads |
+| A scholar | Those, and all other readings and counts | Enters, changes and withdraws their own readings |
+| An editor | What a scholar sees | Adds characters, keeps their sources, and publishes |
+| An admin | Those, and people's email addresses | What an editor does. Invites people, gives roles and disables accounts |
+
+**Counting**
+- A scholar has one reading of a character, in three parts: initial, final and tone.
+- Parts are compared as exact text. `kh`, `Kh` and `kʰ` are three initials.
+- The whole count's winner has more scholars behind it than any other reading.
+- The assembled reading has the initial, the final and the tone that each have more scholars than any other.
+- A tie stays unresolved. If any part is tied, no reading is assembled.
+- An assembled reading that no scholar entered says so wherever it's shown, printed or downloaded.
+
+**Readings**
+- Nobody but the scholar can enter, alter or remove their reading.
+- A reading is never moved to another word: a character's form, meaning and period don't change, and it can't be removed while it has a reading or an edition.
+- A member learns nothing about a character's readings until it's published.
+
+**Publishing**
+- Only an editor or an admin publishes, and never a reading that won neither count.
+- Unless the two counts agree, an edition gives a reason.
+- An edition holds every reading as it stood, with its scholar's name and evidence. Each one that isn't the published reading is in the minority note.
+- Nobody publishes on readings that changed after they last saw them.
+- An edition is never changed or removed. A correction is a new edition.
+
+## Other rules that a user would notice
+- A part is 1 to 24 characters, saved as typed. One that has a space or an invisible character is refused, since it would split a vote unseen. A part that's absent is written `∅`.
+- A character can be listed again with another meaning or period, but not with the same ones.
+- A scholar's readings still count after their account is disabled or their role changes.
+- Scholars can go on changing their readings after an edition. The changes are listed beside it.
+- An edition that would only repeat the last one is refused.
