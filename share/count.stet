@@ -1,0 +1,84 @@
+// The two counts. The server and the page both use these, so they can't disagree.
+import ./plurality { winner, wins }
+import ./reading { Ballot, Part, Reading, Slot }
+
+// How the two counts compare. It's `tied` if either has no winner.
+pub type Verdict = no_readings | agreed | split | tied
+
+pub fn readings(ballots: [Ballot]) -> List<Reading> { ballots.map(ballot => ballot.reading) }
+
+pub fn parts(ballots: [Ballot], slot: Slot) -> List<Part> {
+  match slot {
+    :initial => ballots.map(ballot => ballot.reading.initial)
+    :final => ballots.map(ballot => ballot.reading.final)
+    :tone => ballots.map(ballot => ballot.reading.tone)
+  }
+}
+
+// The most supported whole reading.
+pub fn whole(ballots: [Ballot]) -> Reading? {
+  spec entered = ballots.map(ballot => ballot.reading)
+  claim if result is some(best) {
+    wins(entered, best)
+  } else {
+    every one in entered { not wins(entered, one) }
+  }
+
+  winner(readings(ballots))
+}
+
+// The reading that's made of the most supported parts. Perhaps nobody entered it.
+pub fn assembled(ballots: [Ballot]) -> Reading? {
+  spec initials = ballots.map(ballot => ballot.reading.initial)
+  spec finals = ballots.map(ballot => ballot.reading.final)
+  spec tones = ballots.map(ballot => ballot.reading.tone)
+  claim if result is some(made) {
+    wins(initials, made.initial) and wins(finals, made.final) and wins(tones, made.tone)
+  } else {
+    (every one in initials { not wins(initials, one) })
+      or (every one in finals { not wins(finals, one) })
+      or (every one in tones { not wins(tones, one) })
+  }
+
+  Reading {
+    initial: try winner(parts(ballots, :initial)),
+    final: try winner(parts(ballots, :final)),
+    tone: try winner(parts(ballots, :tone)),
+  }
+}
+
+pub fn verdict(ballots: [Ballot]) -> Verdict {
+  claim (result is :agreed) == (whole(ballots) is not none and whole(ballots) == assembled(ballots))
+
+  if ballots.is_empty() { return :no_readings }
+  match (whole(ballots), assembled(ballots)) {
+    (some(by_whole), some(by_parts)) => if by_whole == by_parts { :agreed } else { :split }
+    else => :tied
+  }
+}
+
+// A reading, and how many scholars entered it. Screens draw a result only from this, so they can't
+// lose track of whether it needs the label.
+pub data Supported { reading: Reading, votes: Size, voters: Size }
+
+pub const unproposed_label = "Assembled: no scholar entered this reading"
+
+pub fn supported(ballots: [Ballot], reading: Reading) -> Supported {
+  claim result.reading == reading
+  claim result.is_unproposed() == (every ballot in ballots { ballot.reading != reading })
+
+  Supported {
+    reading,
+    votes: ballots.count(ballot => ballot.reading == reading),
+    voters: ballots.size,
+  }
+}
+
+pub fn Supported.is_unproposed(self) -> Bool { @votes == 0 }
+
+pub fn Supported.label(self) -> Text {
+  claim if @is_unproposed() { result == unproposed_label }
+
+  if @is_unproposed() { return unproposed_label }
+  "Entered by {@votes} of {@voters.with_noun("scholar", "scholars")}"
+}

@@ -1,0 +1,36 @@
+// Finds what has the most votes. Whole readings and their parts are both counted by this.
+
+pub fn votes_for<T: Equal>(votes: [T], choice: T) -> Size { votes.count(vote => vote == choice) }
+
+// Someone voted for `choice`, and everything else got fewer votes.
+pub spec fn wins<T: Equal>(votes: [T], choice: T) -> Bool {
+  votes.has(choice) and every other in votes {
+    other == choice or votes.count(vote => vote == other) < votes.count(vote => vote == choice)
+  }
+}
+
+// Returns none if the lead is shared, or there are no votes.
+pub fn winner<T: Equal + Copy + Owned>(votes: [T]) -> T? {
+  claim if result is some(choice) { wins(votes, choice) } else { every vote in votes { not wins(votes, vote) } }
+
+  for choice in votes {
+    count = votes_for(votes, choice)
+    if votes.all(other => other == choice or votes_for(votes, other) < count) { return choice }
+  }
+
+  none
+}
+
+// Each choice once, with the most supported first. Equals stay in the order that they came in.
+pub fn ranked<T: Equal + Copy + Owned>(votes: [T]) -> List<T> {
+  claim every vote in votes { result.has(vote) }
+  claim every choice in result { votes.has(choice) }
+
+  var choices = List<T>()
+  for vote in votes {
+    if not choices.has(vote) { choices.push(vote) }
+  }
+
+  choices.sort_by(choice => -Int(votes_for(votes, choice)))
+  choices
+}
