@@ -1,5 +1,5 @@
 // Signing in, and a user's own account. Nobody joins by themselves: an admin invites them.
-import calls
+import calls { Edit }
 import unicode
 import server/backend { Password, Session, Tx, User }
 import ../share/roles
@@ -8,16 +8,18 @@ import ./state { database, State }
 
 pub type UserName = state.UserName
 
-pub data Me { id: Text, name: Text, role: Role }
+pub data Me { id: Text, name: UserName, role: Role }
 
-pub fn name_of(db: State, user_id: Str) -> Text { db.names.get(user_id) else "" }
+pub fn name_of(db: State, user_id: Str) -> UserName {
+  db.names.get(user_id) else panic("an account is made with a name")
+}
 
 // Readings and editions are credited by name, so two people can't share one.
 pub fn set_name(edit db: State, user_id: Str, name: UserName) {
   wanted = unicode.name_key(name)
   for row in db.names.all() {
     if row.key() != user_id and unicode.name_key(row.value()) == wanted {
-      fail calls.invalid("Someone else in the group has that name.", field: "name")
+      fail calls.invalid("Someone else in the group has that name.")
     }
   }
 
@@ -28,8 +30,10 @@ export query me(user: User, db: State) -> Me {
   Me { id: user.id, name: name_of(db, user.id), role: roles.with_rank(user.role) }
 }
 
-export mutation rename(edit db: State, edit tx: Tx, name: UserName) {
+export mutation rename(edit db: State, edit tx: Tx, change: Edit<UserName>) -> UserName {
+  name = change.over(name_of(db, tx.user_id))
   set_name(edit db, tx.user_id, name)
+  name
 }
 
 export mutation sign_in(edit session: Session, email: Text, password: Password) by anyone {

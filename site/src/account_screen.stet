@@ -1,4 +1,5 @@
 // A user's own account.
+import editing { Draft }
 import widgets/toasts
 import ../../src/account
 import ./layout { Field, Shell }
@@ -11,19 +12,23 @@ view AccountScreen() at "/account" in Shell {
     <hgroup><h1>"Your account"</h1><p>"{@me.role.label}. {@me.role.duty}"</p></hgroup>
   </header>
   <div class="columns">
-    <section><h2>"Name"</h2><NameForm name={@me.name}/></section>
+    <section><h2>"Name"</h2><NameForm me={@me}/></section>
     <section><h2>"Password"</h2><PasswordForm/></section>
   </div>
 }
 
-view NameForm(name: Str) {
+view NameForm(me: account.Me) {
+  var draft = Draft.of(me.name)
+
   <form
+    edits={edit @draft}
+    key={me.id}
     on.submit={
       await Server.account.rename(form)
       toasts.show("Your name has been changed.", kind: :success)
     }
   >
-    <Field label="Your name" name="name" value={name} required autocomplete="name"/>
+    <Field label="Your name" value={edit @draft} required autocomplete="name"/>
     <p class="muted">"Editions that are already published keep the name that you had then."</p>
     <button>"Change name"</button>
   </form>
