@@ -11,7 +11,11 @@ pub spec fn wins<T: Equal>(votes: [T], choice: T) -> Bool {
 
 // Returns none if the lead is shared, or there are no votes.
 pub fn winner<T: Equal + Copy + Owned>(votes: [T]) -> T? {
-  claim if result is some(choice) { wins(votes, choice) } else { every vote in votes { not wins(votes, vote) } }
+  claim if result is some(choice) {
+    wins(votes, choice)
+  } else {
+    every vote in votes { not wins(votes, vote) }
+  }
 
   for choice in votes {
     count = votes_for(votes, choice)

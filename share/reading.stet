@@ -16,9 +16,9 @@ pub data Proposal { reading: Reading, evidence: Evidence }
 pub data Ballot { key scholar_id: Text, scholar: Text, reading: Reading, evidence: Evidence }
 
 pub table Slot | label: Str | term: Str {
-  initial | "Initial" | "聲母"
-  final   | "Final"   | "韻母"
-  tone    | "Tone"    | "聲調"
+  initial      | "Initial"  | "聲母"
+  final        | "Final"    | "韻母"
+  tone         | "Tone"     | "聲調"
 }
 
 pub fn Reading.part(self, slot: Slot) -> Part {

@@ -1,5 +1,6 @@
 // What the group is asked to reconstruct. One character can write several words, as 樂 writes both
 // "music" and "joy", and each of those sounded different from one period to the next.
+import fields
 
 pub table Period | label: Str {
   middle_chinese | "Middle Chinese"
@@ -15,6 +16,8 @@ pub type Meaning = Text
 pub type Sources = Text where it.char_count() <= 1_000, "Keep the sources to 1,000 characters."
 
 pub data Word { glyph: Glyph, meaning: Meaning, period: Period }
+
+pub Word is fields.Fields
 
 // A variation selector may follow the character, to pick one of its old forms.
 fn is_one_character(text: Str) -> Bool {

@@ -16,6 +16,12 @@ h2 { font-size: 1.4rem }
 .brand { font-family: var(--font-heading); font-size: 1.15rem }
 .seal { width: 1.4rem; height: 1.4rem; fill: var(--primary-text) }
 
+.eyebrow { color: var(--muted-foreground); font: 600 0.8rem var(--font-sans); letter-spacing: 0.03em }
+.prose { max-width: 70ch; white-space: pre-line; overflow-wrap: anywhere }
+.headword { display: flex; align-items: center; gap: 0.85rem; text-decoration: none }
+.masthead { display: flex; flex-wrap: wrap; align-items: center; gap: 1rem 1.5rem }
+.masthead hgroup { flex: 1 1 12rem; min-width: 0 }
+
 .sign-in { width: 100%; max-width: 24rem; margin-inline: auto }
 .signed-out { visibility: hidden }
 .sign-in-again { width: 26rem; border: 0; background: none; box-shadow: none }

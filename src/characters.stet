@@ -1,11 +1,68 @@
-// The characters that the group is studying.
-import server/backend { User }
-import ../share/word { Word }
+// The characters that the group is studying, which the editor chooses.
+import calls { Edit }
+import fields
+import unicode
+import server/backend { Tx, User }
+import ../share/word { Sources, Word }
 import ./access
-import ./state { State }
+import ./state { Character, State }
 
 pub data Listed { key id: Text, word: Word }
 
-export query list(user: User, db: State) -> List<Listed> {
-  access.characters(db, user).map(((id, character)) => Listed { id, word: character.word })
+pub Listed is fields.Fields
+
+pub data Overview { characters: List<Listed>, may_keep: Bool }
+
+// The newest come first.
+export query list(user: User, db: State) -> Overview {
+  characters = access.characters(db, user)
+    .reversed()
+    .map(((id, character)) => Listed { id, word: character.word })
+  Overview { characters, may_keep: access.may(user.role, :keep_characters) }
+}
+
+// All that a character's screen shows.
+pub data Dossier { id: Text, word: Word, sources: Sources, may_keep: Bool }
+
+export query one(user: User, db: State, id: Text) -> Dossier {
+  Character { word, sources } = access.character(db, user, id)
+  Dossier { id, word, sources, may_keep: access.may(user.role, :keep_characters) }
+}
+
+// Returns the new character's id.
+export mutation add(edit db: State, edit tx: Tx, word: Word, sources: Sources) -> Text {
+  access.permit(tx.role, :keep_characters)
+  if db.characters.all().values().any(other => is_same_word(other.word, word)) {
+    fail calls.invalid("That character is already listed with this meaning and period.")
+  }
+
+  id = tx.new_id()
+  db.characters.insert(id, Character { word, sources })
+  id
+}
+
+fn is_same_word(a: Word, b: Word) -> Bool {
+  a.glyph == b.glyph
+    and a.period == b.period
+    and unicode.name_key(a.meaning) == unicode.name_key(b.meaning)
+}
+
+export mutation set_sources(
+  user: User,
+  edit db: State,
+  edit tx: Tx,
+  id: Text,
+  change: Edit<Sources>,
+) -> Sources {
+  access.permit(tx.role, :keep_characters)
+  character = access.character(db, user, id)
+  sources = change.over(character.sources)
+  db.characters.put(id, Character { ..character, sources })
+  sources
+}
+
+// An id is enough to say what the editor saw, since a character's word never changes.
+export mutation remove(edit db: State, edit tx: Tx, id: Text) {
+  access.permit(tx.role, :keep_characters)
+  db.characters.remove(id)
 }

@@ -48,6 +48,11 @@ pub State is saved_state.Stored {
       only_own_name or tx.role >= Role.admin.rank,
     )
 
+    is_editor = tx.role == Role.editor.rank or tx.role == Role.admin.rank
+    by_editor = characters.all_changes(before.characters, (_, _, _) => is_editor)
+    kept_by_editor = tx.keeps_rule("only an editor keeps the list of characters", by_editor)
+    proved require kept_by_editor
+
     same_word = characters.all_changes(before.characters, (_, was, now) => {
       was is none or now is none or was?.word == now?.word
     })

@@ -6,29 +6,42 @@ const east = Character {
   sources: "",
 }
 
-// Returns whether the rules let `user_id` make this edit, starting from a State that has one
-// character.
-fn is_allowed(user_id: Str, role: Int = 0, make_edit: fn(edit State)) -> Bool {
+// Returns whether the rules let this user make this edit.
+fn is_allowed(user_id: Str, role: Role, make_edit: fn(edit State)) -> Bool {
   var before = State {}
   before.characters.insert("east", east)
-  var after = copy before, tx = saved_state.fake_tx(user_id, Moment.epoch(), role)
+  var after = copy before, tx = saved_state.fake_tx(user_id, Moment.epoch(), role.rank)
   make_edit(edit after)
   saved_state.run_rules(before, after, edit tx)
   tx.broken_rule is none  // It's an Error, whose text() is the rule's message, or else its name.
 }
 
 test "only an admin can set someone else's name" {
-  expect is_allowed("ann", db => db.names.put("ann", "Ann"))
-  expect not is_allowed("bo", each(0, Role.editor.rank), db => db.names.put("ann", "Ann"))
-  expect is_allowed("bo", Role.admin.rank, db => db.names.put("ann", "Ann"))
+  expect is_allowed("ann", :member, db => db.names.put("ann", "Ann"))
+  expect not is_allowed("bo", each(Role.member, Role.editor), db => db.names.put("ann", "Ann"))
+  expect is_allowed("bo", :admin, db => db.names.put("ann", "Ann"))
 }
 
 test "a character's form, meaning and period don't change" {
-  expect is_allowed("ann", db => db.characters.put("east", Character { ..east, sources: "德紅切" }))
+  expect is_allowed("ed", :editor, db => db.characters.put("east", Character {
+    ..east,
+    sources: "德紅切",
+  }))
+
   other = each(
     Word { ..east.word, glyph: "西" },
     Word { ..east.word, meaning: "west" },
     Word { ..east.word, period: :old_chinese },
   )
-  expect not is_allowed("ann", db => db.characters.put("east", Character { ..east, word: other }))
+  expect not is_allowed("ed", :editor, db => db.characters.put("east", Character {
+    ..east,
+    word: other,
+  }))
+}
+
+test "only an editor keeps the list of characters" {
+  for role in Role.all {
+    expect is_allowed("ed", role, db => db.characters.put("again", east))
+      == (role is :editor | :admin)
+  }
 }

@@ -1,0 +1,66 @@
+// The editor's forms, which add a character and change its sources.
+import editing { Draft }
+import router
+import widgets/dialog
+import ../../share/word { Period }
+import ../../src/characters { Dossier }
+import ./layout { Field }
+
+pub view NewCharacterDialog(on.close) {
+  <dialog.Dialog aria-label="New character" on.close={on.close()}>
+    <form
+      on.submit={
+        id = await Server.characters.add(form)
+        router.push("/characters/{id}")
+      }
+    >
+      <h2>"New character"</h2>
+      <Field
+        label="Written form"
+        name="glyph"
+        lang="zh-Hant-TW"
+        required
+        autofocus
+        autocomplete="off"
+      />
+      <Field label="Meaning" name="meaning" required autocomplete="off"/>
+      <label>
+        "Period to reconstruct"
+        <select name="period">
+          for period in Period.all key period { <option value={period}>{period.label}</option> }
+        </select>
+      </label>
+      <label>
+        "Sources"
+        <textarea name="sources"></textarea>
+        <small>"Optional: its fanqie spelling, rhyme, or loans into other languages."</small>
+      </label>
+      <p class="muted">"Only the sources can be changed later."</p>
+      <footer>
+        <button type="button" on.click={on.close()}>"Cancel"</button>
+        <button class="primary">"Add"</button>
+      </footer>
+    </form>
+  </dialog.Dialog>
+}
+
+pub view SourcesDialog(dossier: Dossier, on.close) {
+  var draft = Draft.of(dossier.sources)
+
+  <dialog.Dialog aria-label="The character's sources" on.close={on.close()}>
+    <form
+      edits={edit @draft}
+      key={dossier.id}
+      on.submit={
+        await Server.characters.set_sources(dossier.id, form)
+        on.close()
+      }
+    >
+      <label>"Sources" <textarea value={edit @draft} autofocus></textarea></label>
+      <footer>
+        <button type="button" on.click={on.close()}>"Cancel"</button>
+        <button class="primary">"Save"</button>
+      </footer>
+    </form>
+  </dialog.Dialog>
+}
