@@ -2,16 +2,22 @@
 // test the user themselves.
 import calls
 import server/backend { User }
+import ../share/reading { Ballot, Proposal }
 import ../share/roles
 import ../share/roles { Role }
+import ./ballot_box
 import ./state { Character, State }
 
-pub type Action = keep_characters
+pub type Action = keep_characters | vote | see_unpublished
 
 // The first row that matches wins.
 table refusal(action: Action, role: Role) -> Str? {
   :keep_characters | :editor or :admin => none
   :keep_characters | _                 => "Only an editor can add, change or remove a character."
+  :vote            | :scholar          => none
+  :vote            | _                 => "Only a scholar can enter or change a reading."
+  :see_unpublished | :member           => "Members see a character's readings once it's published."
+  :see_unpublished | _                 => none
 }
 
 // Queries send the page this answer, so that it offers only what `permit` would allow.
@@ -28,4 +34,18 @@ pub fn characters(db: State, _user: User) -> List<(Text, Character)> {
 
 pub fn character(db: State, _user: User, id: Str) -> Character {
   db.characters.get(id) else fail calls.not_found("That character isn't on the group's list.")
+}
+
+// Returns none if the user may not see this character's readings yet.
+pub fn ballots(db: State, user: User, id: Str) -> List<Ballot>? {
+  claim if user.role == Role.member.rank { result is none }
+
+  if not may(user.role, :see_unpublished) { return none }
+  ballot_box.open(db.proposals, db.names, id)
+}
+
+pub fn own_proposal(db: State, user: User, id: Str) -> Proposal? {
+  all = try ballots(db, user, id)
+  own = try all.first_where(ballot => ballot.scholar_id == user.id)
+  Proposal { reading: own.reading, evidence: own.evidence }
 }

@@ -1,12 +1,13 @@
-import calls { Edit }
+import calls { Edit, Seen }
 import server/access_test { Customer }
-import server/scenarios { anonymous }
+import server/scenarios { TestClient, anonymous }
 import server/two_worlds
 import ./account { joined, signed_in }
 import ./characters
 import ./main { play }
 import ./people { invited }
-import ./scenes { add_character }
+import ./readings
+import ./scenes { add_character, enter, proposal_of }
 
 // This finds each export by itself, and fails if a user can see or change what's another's, or use
 // what's only for admins. What the whole group is meant to share is listed.
@@ -16,6 +17,7 @@ test "each route keeps users apart" with scenarios {
     :shared("/_calls/reset/*"),
     :shared("/_calls/characters/list"),
     :shared("/_calls/characters/one"),
+    :shared_input("/_calls/readings/*", "id"),  // It's a character's id, and not a reading's.
   ])
 }
 
@@ -31,17 +33,37 @@ test "only an admin can tell what a member's email address is" with scenarios {
       () => admin.post_call(Server.people.invite("Ann", "ann@example.com", :member)),
       () => admin.post_call(Server.people.invite("Ann", "amy@example.com", :member)),
     )
+    try_to_add([bo, anonymous()])
   })
+}
+
+test "a member can't tell that an unpublished character has a reading" with scenarios {
+  set_time_limit(5m)
+  two_worlds.run(play, worlds => {
+    (id, ann, mei) = (add_character(signed_in("admin")), joined("ann", :scholar), joined("mei"))
+    entering = Server.readings.save(id, Edit.of(none, some(proposal_of("k ang 平"))))
+    _ = worlds.secretly(owner: ann, outsiders: [mei, anonymous()], () => ann.post_call(entering))
+    try_to_add([mei, anonymous()])
+  })
+}
+
+// two_worlds can't make up a Chinese character, so its scenes make this call for it.
+fn try_to_add(outsiders: [TestClient]) {
+  for outsider in outsiders {
+    expect add_character(outsider) fails e and e.kind is :forbidden | :signed_out
+  }
 }
 
 // This is called for each of two users, on one server. If the test can't make an export work, it
 // prints a line to add here, and a release waits for that.
 fn set_up_users(name: Str) -> Customer {
-  (user, signed_out, admin) = (joined(name), joined("old-{name}"), signed_in("admin"))
+  (user, signed_out, admin) = (joined(name, :scholar), joined("old-{name}"), signed_in("admin"))
   expect signed_out.post("/_calls/sign_out", "").status() == 204
   (editor, (leaver, leaver_id)) = (joined("editor-{name}", :editor), invited("left-{name}", :admin))
   id = add_character(editor, "岡", "ridge of {name}")
-  _ = user.send(Server.characters.one(id))
+  enter(user, id, "k ang 平")
+  user.send(Server.readings.withdraw(id, Seen.of(proposal_of("k ang 平"))))
+  enter(user, id, "k ang 平")
   _ = editor.send(Server.characters.set_sources(id, Edit.of("", "古郎切")))
   Customer {
     people: [user],

@@ -3,6 +3,7 @@ import calls { Edit }
 import fields
 import unicode
 import server/backend { Tx, User }
+import ../share/reading { Ballot, Proposal }
 import ../share/word { Sources, Word }
 import ./access
 import ./state { Character, State }
@@ -22,11 +23,30 @@ export query list(user: User, db: State) -> Overview {
 }
 
 // All that a character's screen shows.
-pub data Dossier { id: Text, word: Word, sources: Sources, may_keep: Bool }
+pub data Dossier {
+  id: Text,
+  word: Word,
+  sources: Sources,
+  ballots: List<Ballot>?,  // This is none while they're hidden from the viewer.
+  own: Proposal?,
+  may_vote: Bool,
+  may_keep: Bool,
+  may_remove: Bool,
+}
 
 export query one(user: User, db: State, id: Text) -> Dossier {
   Character { word, sources } = access.character(db, user, id)
-  Dossier { id, word, sources, may_keep: access.may(user.role, :keep_characters) }
+  may_keep = access.may(user.role, :keep_characters)
+  Dossier {
+    id,
+    word,
+    sources,
+    ballots: access.ballots(db, user, id),
+    own: access.own_proposal(db, user, id),
+    may_vote: access.may(user.role, :vote),
+    may_keep,
+    may_remove: may_keep and not db.is_in_use(id),
+  }
 }
 
 // Returns the new character's id.
@@ -64,5 +84,9 @@ export mutation set_sources(
 // An id is enough to say what the editor saw, since a character's word never changes.
 export mutation remove(edit db: State, edit tx: Tx, id: Text) {
   access.permit(tx.role, :keep_characters)
+  if db.is_in_use(id) {
+    fail calls.invalid("Scholars have worked on this character, so it can't be removed.")
+  }
+
   db.characters.remove(id)
 }

@@ -1,8 +1,10 @@
 // What the server saves, and the rules that it follows. Rows are held in memory, and each change is
 // synced to a log on disk before the reply is sent.
 import server/members
+import server/private_rows { Private }
 import server/saved_state
 import server/store
+import ../share/reading { Evidence, Reading }
 import ../share/roles { Role }
 import ../share/word { Sources, Word }
 
@@ -12,11 +14,22 @@ pub type UserName = Text
 
 pub data Character { word: Word, sources: Sources }
 
+pub data SavedProposal { reading: Reading, evidence: Evidence }
+
+// By user id. These are shown to others, and email addresses aren't.
+pub type Names = store.Table<Text, UserName>
+
+// By character id and scholar id, so a scholar can't have two readings of a character.
+pub type Proposals = store.Table<(Text, Text), Private<SavedProposal>>
+
 pub type State {
-  // By user id. Show these to others, and not email addresses.
-  pub names: store.Table<Text, UserName> = store.Table(),
+  pub names: Names = store.Table(),
   pub characters: store.Table<Text, Character> = store.Table(),  // by id
+  pub proposals: Proposals = store.Table(),
 }
+
+// Whether anyone's work depends on this character.
+pub fn State.is_in_use(self, character_id: Str) -> Bool { @proposals.count_under(character_id) > 0 }
 
 pub State is store.Tables
 
@@ -40,7 +53,7 @@ pub State is saved_state.Stored {
   // This runs after every change, whichever mutation, job or sign-up made it. If a rule is broken,
   // nothing is saved.
   fn rules(before: State, after: State, edit tx: saved_state.Tx) {
-    State { names, characters } = after
+    State { names, characters, proposals } = after
 
     only_own_name = names.all_changes(before.names, (member_id, _, _) => member_id == tx.user_id)
     tx.guard_rule(
@@ -59,5 +72,20 @@ pub State is saved_state.Stored {
 
     kept_same_word = tx.keeps_rule("a character's form, meaning and period don't change", same_word)
     proved require kept_same_word
+
+    stays_listed = characters.all_changes(
+      before.characters,
+      (id, _, now) => now is not none or not after.is_in_use(id),
+    )
+    kept_listed = tx.keeps_rule("a character that's in use isn't removed", stays_listed)
+    proved require kept_listed
+
+    by_its_scholar = proposals.all_changes(before.proposals, (key, _, _) => {
+      key.1 == tx.user_id and tx.role == Role.scholar.rank
+    })
+
+    kept_readings =
+      tx.keeps_rule("only its scholar enters, alters or removes a reading", by_its_scholar)
+    proved require kept_readings
   }
 }

@@ -1,15 +1,22 @@
 // These tests break each rule in `State.rules` on purpose. The mutations never do, so nothing else
 // would notice if a rule were weakened or removed.
+import ../share/count { reading_of }
 
 const east = Character {
   word: Word { glyph: "東", meaning: "east", period: :middle_chinese },
   sources: "",
 }
 
+fn proposal_by(scholar_id: Str, spelled: Str) -> Private<SavedProposal> {
+  Private(scholar_id, SavedProposal { reading: reading_of(spelled), evidence: "" })
+}
+
 // Returns whether the rules let this user make this edit.
 fn is_allowed(user_id: Str, role: Role, make_edit: fn(edit State)) -> Bool {
   var before = State {}
   before.characters.insert("east", east)
+  before.characters.insert("unread", east)
+  before.proposals.insert(("east", "ann"), proposal_by("ann", "t ung 平"))
   var after = copy before, tx = saved_state.fake_tx(user_id, Moment.epoch(), role.rank)
   make_edit(edit after)
   saved_state.run_rules(before, after, edit tx)
@@ -44,4 +51,17 @@ test "only an editor keeps the list of characters" {
     expect is_allowed("ed", role, db => db.characters.put("again", east))
       == (role is :editor | :admin)
   }
+}
+
+test "a character that's in use isn't removed" {
+  expect is_allowed("ed", :editor, db => db.characters.remove("unread"))
+  expect not is_allowed("ed", :editor, db => db.characters.remove("east"))
+}
+
+test "only its scholar enters, alters or removes a reading" {
+  (user_id, role) = (each("ann", "bo"), each(Role.member, Role.scholar, Role.editor, Role.admin))
+  (is_hers, other) = (user_id == "ann" and role is :scholar, proposal_by("ann", "d ung 平"))
+  expect is_allowed(user_id, role, db => db.proposals.put(("unread", "ann"), other)) == is_hers
+  expect is_allowed(user_id, role, db => db.proposals.put(("east", "ann"), other)) == is_hers
+  expect is_allowed(user_id, role, db => db.proposals.remove(("east", "ann"))) == is_hers
 }

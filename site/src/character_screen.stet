@@ -40,7 +40,9 @@ view KeeperButtons(dossier: Dossier) {
     }
   }
 
-  <button class="ghost" on.click={remove()}><Icon name={icons.trash}/>"Remove"</button>
+  if dossier.may_remove {
+    <button class="ghost" on.click={remove()}><Icon name={icons.trash}/>"Remove"</button>
+  }
   <button class="ghost" on.click={@is_editing = true}>
     <Icon name={icons.pencil}/>"Edit sources"
   </button>
