@@ -1,4 +1,5 @@
 // A reconstructed syllable, and a scholar's vote for one.
+import fields
 
 // Parts are saved as they're typed and compared as exact text. A space or an invisible character
 // would split a vote with nothing to show why, so those are refused.
@@ -14,6 +15,9 @@ pub data Proposal { reading: Reading, evidence: Evidence }
 
 // A proposal, with whose it is.
 pub data Ballot { key scholar_id: Text, scholar: Text, reading: Reading, evidence: Evidence }
+
+pub Reading is fields.Fields
+pub Ballot is fields.Fields
 
 pub table Slot | label: Str | term: Str {
   initial      | "Initial"  | "聲母"

@@ -12,7 +12,7 @@
 }
 
 h1 { font-size: 2.1rem }
-h2 { font-size: 1.4rem }
+h2 { font-family: var(--font-heading); font-size: 1.5rem }
 .brand { font-family: var(--font-heading); font-size: 1.15rem }
 .seal { width: 1.4rem; height: 1.4rem; fill: var(--primary-text) }
 

@@ -1,9 +1,11 @@
 // Helpers that set a scene, by the calls that the page would make.
 import calls { Edit }
+import test_tabs { BrowserTab }
 import server/scenarios { TestClient }
 import ../share/count { reading_of }
 import ../share/reading { Evidence, Proposal }
 import ../share/word { Glyph, Meaning, Word }
+import ./account { joined }
 import ./characters
 import ./readings
 
@@ -31,3 +33,23 @@ pub fn spellings(viewer: TestClient, id: Str) -> List<Text> {
   ballots = viewer.send(Server.characters.one(id)).ballots else []
   ballots.map(ballot => "{ballot.scholar}: {ballot.reading.spelled()}").sorted()
 }
+
+// An editor called ed, a character, and the scholars who have read it.
+pub data Study { editor: TestClient, id: Text, scholars: List<TestClient> }
+
+// The whole count gives "k ang 平", and the parts give "g ang 平", which is nobody's.
+pub const paradox: [Str] = ["k ang 平", "k ang 平", "g ang 上", "g eng 平", "g ong 去"]
+
+const scholar_names: [Str] = ["ann", "bo", "cy", "di", "eve", "fu", "gao"]
+
+// Has ann enter the first of these readings, bo the second, and so on.
+pub fn study(entered: [Str]) -> Study {
+  editor = joined("ed", :editor)
+  id = add_character(editor)
+  scholars = scholar_names[..entered.size].map(name => joined(name, :scholar))
+  for i, scholar in scholars { enter(scholar, id, entered[i]) }
+  Study { editor, id, scholars }
+}
+
+pub fn Study.address(self) -> Text { "/characters/{@id}" }
+pub fn Study.editors_tab(self) -> BrowserTab { @editor.open_tab(@address()) }

@@ -2,10 +2,14 @@
 import icons { Icon }
 import router
 import widgets/dialog
+import ../../share/count
+import ../../share/reading { Ballot }
 import ../../src/characters { Dossier }
+import ./ballot_table { BallotTable }
 import ./character_forms { SourcesDialog }
 import ./glyph { Glyph }
 import ./layout { Shell }
+import ./two_counts { TwoCounts, headline }
 
 view CharacterScreen(id: Text) at "/characters/{id}" in Shell {
   live dossier = await Server.characters.one(id)
@@ -22,6 +26,35 @@ view CharacterScreen(id: Text) at "/characters/{id}" in Shell {
       if @dossier.may_keep { <KeeperButtons dossier={@dossier}/> }
     </div>
   </header>
+  if @dossier.ballots is some(ballots) {
+    <Standing ballots={ballots}/>
+  } else {
+    <div class="empty">
+      <h2>"Still under study"</h2>
+      <p>"You'll see every scholar's reading here once the editor has published."</p>
+    </div>
+  }
+}
+
+// The readings as they are now.
+view Standing(ballots: List<Ballot>) {
+  if ballots.is_empty() {
+    <div class="empty">
+      <h2>{headline(:no_readings)}</h2>
+      <p>"Both counts appear here as the scholars enter their readings."</p>
+    </div>
+  } else {
+    <section>
+      <h2>{headline(count.verdict(ballots))}</h2>
+      <TwoCounts ballots={ballots}/>
+    </section>
+    <section>
+      <hgroup>
+        <h2>"Each scholar's reading"</h2><p>"The colored parts have the most support."</p>
+      </hgroup>
+      <BallotTable ballots={ballots}/>
+    </section>
+  }
 }
 
 view KeeperButtons(dossier: Dossier) {
