@@ -22,6 +22,8 @@ h2 { font-family: var(--font-heading); font-size: 1.5rem }
 .masthead { display: flex; flex-wrap: wrap; align-items: center; gap: 1rem 1.5rem }
 .masthead hgroup { flex: 1 1 12rem; min-width: 0 }
 
+@media print { .screen-only { display: none } }
+
 .sign-in { width: 100%; max-width: 24rem; margin-inline: auto }
 .signed-out { visibility: hidden }
 .sign-in-again { width: 26rem; border: 0; background: none; box-shadow: none }

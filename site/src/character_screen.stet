@@ -9,6 +9,7 @@ import ./ballot_table { BallotTable }
 import ./character_forms { SourcesDialog }
 import ./glyph { Glyph }
 import ./layout { Shell }
+import ./own_reading { OwnReading }
 import ./two_counts { TwoCounts, headline }
 
 view CharacterScreen(id: Text) at "/characters/{id}" in Shell {
@@ -26,6 +27,7 @@ view CharacterScreen(id: Text) at "/characters/{id}" in Shell {
       if @dossier.may_keep { <KeeperButtons dossier={@dossier}/> }
     </div>
   </header>
+  if @dossier.may_vote { <OwnReading dossier={@dossier}/> }
   if @dossier.ballots is some(ballots) {
     <Standing ballots={ballots}/>
   } else {
