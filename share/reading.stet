@@ -1,5 +1,6 @@
 // A reconstructed syllable, and a scholar's vote for one.
 import fields
+import ./visible { is_invisible }
 
 // Parts are saved as they're typed and compared as exact text. A space or an invisible character
 // would split a vote with nothing to show why, so those are refused.
@@ -38,13 +39,6 @@ pub fn Reading.spelled(self) -> Text { "{@initial} {@final} {@tone}" }
 
 fn is_part(text: Str) -> Bool {
   1 <= text.char_count() <= 24 and not text.chars.list().any(is_invisible)
-}
-
-table is_invisible(char: Char) -> Bool {
-  '\u{0}'..='\u{20}' or '\u{7f}'..='\u{a0}' or '\u{ad}' or '\u{34f}' => true
-  '\u{2000}'..='\u{200f}' or '\u{2028}'..='\u{202f}' or '\u{205f}'..='\u{206f}' => true
-  '\u{3000}' or '\u{3164}' or '\u{fe00}'..='\u{fe0f}' or '\u{feff}' => true
-  else => false
 }
 
 expect is_part(each("k", "tɕʰ", "C.tˤ", "∅", "平", "a\u{308}", "ŋ".repeat(24)))

@@ -6,11 +6,12 @@ import server/saved_state
 import server/store
 import ../share/reading { Evidence, Reading }
 import ../share/roles { Role }
+import ../share/visible { says_something }
 import ../share/word { Sources, Word }
 
 // A form shows the message that follows each `where`.
 pub type UserName = Text
-  where not it.is_blank() and it.char_count() <= 100, "Enter a name of up to 100 characters."
+  where says_something(it) and it.char_count() <= 100, "Enter a name of up to 100 characters."
 
 pub data Character { word: Word, sources: Sources }
 
