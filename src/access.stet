@@ -2,13 +2,14 @@
 // test the user themselves.
 import calls
 import server/backend { User }
+import ../share/edition { Edition }
 import ../share/reading { Ballot, Proposal }
 import ../share/roles
 import ../share/roles { Role }
 import ./ballot_box
 import ./state { Character, State }
 
-pub type Action = keep_characters | vote | see_unpublished
+pub type Action = keep_characters | vote | publish | see_unpublished
 
 // The first row that matches wins.
 table refusal(action: Action, role: Role) -> Str? {
@@ -16,6 +17,8 @@ table refusal(action: Action, role: Role) -> Str? {
   :keep_characters | _                 => "Only an editor can add, change or remove a character."
   :vote            | :scholar          => none
   :vote            | _                 => "Only a scholar can enter or change a reading."
+  :publish         | :editor or :admin => none
+  :publish         | _                 => "Only an editor can publish."
   :see_unpublished | :member           => "Members see a character's readings once it's published."
   :see_unpublished | _                 => none
 }
@@ -38,9 +41,10 @@ pub fn character(db: State, _user: User, id: Str) -> Character {
 
 // Returns none if the user may not see this character's readings yet.
 pub fn ballots(db: State, user: User, id: Str) -> List<Ballot>? {
-  claim if user.role == Role.member.rank { result is none }
+  claim if user.role == Role.member.rank { (result is none) == (db.editions.count_under(id) == 0) }
 
-  if not may(user.role, :see_unpublished) { return none }
+  is_published = db.editions.count_under(id) > 0
+  if not is_published and not may(user.role, :see_unpublished) { return none }
   ballot_box.open(db.proposals, db.names, id)
 }
 
@@ -48,4 +52,13 @@ pub fn own_proposal(db: State, user: User, id: Str) -> Proposal? {
   all = try ballots(db, user, id)
   own = try all.first_where(ballot => ballot.scholar_id == user.id)
   Proposal { reading: own.reading, evidence: own.evidence }
+}
+
+// Everyone in the group sees every edition. The newest comes first.
+pub fn editions(db: State, _user: User, id: Str) -> List<Edition> {
+  db.editions.all().under(id).reversed().map(row => row.value().edition)
+}
+
+pub fn latest_edition(db: State, _user: User, id: Str) -> Edition? {
+  db.editions.get((id, db.editions.count_under(id)))?.edition
 }

@@ -7,7 +7,7 @@ import ./characters
 import ./main { play }
 import ./people { invited }
 import ./readings
-import ./scenes { add_character, enter, proposal_of }
+import ./scenes { add_character, enter, proposal_of, publish_as }
 
 // This finds each export by itself, and fails if a user can see or change what's another's, or use
 // what's only for admins. What the whole group is meant to share is listed.
@@ -65,12 +65,13 @@ fn set_up_users(name: Str) -> Customer {
   user.send(Server.readings.withdraw(id, Seen.of(proposal_of("k ang 平"))))
   enter(user, id, "k ang 平")
   _ = editor.send(Server.characters.set_sources(id, Edit.of("", "古郎切")))
+  publish_as(editor, id, :whole, "")
   Customer {
     people: [user],
     staff: [copy admin, copy editor],  // They may see every user's data.
     staff_only: [
       "/_calls/people/*", "/_calls/characters/add", "/_calls/characters/set_sources",
-      "/_calls/characters/remove",
+      "/_calls/characters/remove", "/_calls/publishing/publish",
     ],
     refused: [(signed_out, "/_calls/account/me"), (editor, "/_calls/people/*")],
     leavers: [(leaver, admin.new_call(Server.people.set_disabled(leaver_id, true)))],

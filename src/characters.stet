@@ -3,6 +3,7 @@ import calls { Edit }
 import fields
 import unicode
 import server/backend { Tx, User }
+import ../share/edition { Edition }
 import ../share/reading { Ballot, Proposal }
 import ../share/word { Sources, Word }
 import ./access
@@ -29,7 +30,9 @@ pub data Dossier {
   sources: Sources,
   ballots: List<Ballot>?,  // This is none while they're hidden from the viewer.
   own: Proposal?,
+  editions: List<Edition>,  // The newest comes first.
   may_vote: Bool,
+  may_publish: Bool,
   may_keep: Bool,
   may_remove: Bool,
 }
@@ -43,7 +46,9 @@ export query one(user: User, db: State, id: Text) -> Dossier {
     sources,
     ballots: access.ballots(db, user, id),
     own: access.own_proposal(db, user, id),
+    editions: access.editions(db, user, id),
     may_vote: access.may(user.role, :vote),
+    may_publish: access.may(user.role, :publish),
     may_keep,
     may_remove: may_keep and not db.is_in_use(id),
   }

@@ -20,7 +20,7 @@ import ./state { database }
 
 // Every query that shows a saved reading has to get it from access.ballots.
 claim never uses private_rows.read_as except [ballot_box.open]
-claim never uses ballot_box.open except [access.ballots]
+claim never uses ballot_box.open except [access.ballots, state.State.rules]
 
 fn main() {
   system.private_file_modes()  // so that this machine's other users can't read what it saves

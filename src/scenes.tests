@@ -1,12 +1,14 @@
 // Helpers that set a scene, by the calls that the page would make.
-import calls { Edit }
+import calls { Edit, Seen }
 import test_tabs { BrowserTab }
 import server/scenarios { TestClient }
 import ../share/count { reading_of }
+import ../share/edition { Choice, Edition, Reason }
 import ../share/reading { Evidence, Proposal }
 import ../share/word { Glyph, Meaning, Word }
 import ./account { joined }
 import ./characters
+import ./publishing { Docket }
 import ./readings
 
 pub fn word_of(glyph: Glyph = "岡", meaning: Meaning = "ridge") -> Word {
@@ -34,6 +36,15 @@ pub fn spellings(viewer: TestClient, id: Str) -> List<Text> {
   ballots.map(ballot => "{ballot.scholar}: {ballot.reading.spelled()}").sorted()
 }
 
+pub fn docket(editor: TestClient, id: Str) -> Docket {
+  dossier = editor.send(Server.characters.one(id))
+  Docket { ballots: dossier.ballots else [], edition_count: dossier.editions.size }
+}
+
+pub fn publish_as(editor: TestClient, id: Str, choice: Choice, reason: Reason) {
+  editor.send(Server.publishing.publish(id, Seen.of(docket(editor, id)), choice, reason))
+}
+
 // An editor called ed, a character, and the scholars who have read it.
 pub data Study { editor: TestClient, id: Text, scholars: List<TestClient> }
 
@@ -53,3 +64,9 @@ pub fn study(entered: [Str]) -> Study {
 
 pub fn Study.address(self) -> Text { "/characters/{@id}" }
 pub fn Study.editors_tab(self) -> BrowserTab { @editor.open_tab(@address()) }
+
+pub fn Study.publish(self, choice: Choice, reason: Reason) {
+  publish_as(@editor, @id, choice, reason)
+}
+
+pub fn Study.editions(self) -> List<Edition> { @editor.send(Server.characters.one(@id)).editions }

@@ -4,10 +4,13 @@ import server/members
 import server/private_rows { Private }
 import server/saved_state
 import server/store
+import ../share/edition { Edition }
 import ../share/reading { Evidence, Reading }
 import ../share/roles { Role }
 import ../share/visible { says_something }
 import ../share/word { Sources, Word }
+import ./ballot_box
+import ./edition_rules
 
 // A form shows the message that follows each `where`.
 pub type UserName = Text
@@ -16,6 +19,8 @@ pub type UserName = Text
 pub data Character { word: Word, sources: Sources }
 
 pub data SavedProposal { reading: Reading, evidence: Evidence }
+
+pub data SavedEdition { edition: Edition, editor_id: Text }
 
 // By user id. These are shown to others, and email addresses aren't.
 pub type Names = store.Table<Text, UserName>
@@ -27,10 +32,14 @@ pub type State {
   pub names: Names = store.Table(),
   pub characters: store.Table<Text, Character> = store.Table(),  // by id
   pub proposals: Proposals = store.Table(),
+  // By character id and edition number.
+  pub editions: store.Table<(Text, Int), SavedEdition> = store.Table(),
 }
 
 // Whether anyone's work depends on this character.
-pub fn State.is_in_use(self, character_id: Str) -> Bool { @proposals.count_under(character_id) > 0 }
+pub fn State.is_in_use(self, character_id: Str) -> Bool {
+  @proposals.count_under(character_id) > 0 or @editions.count_under(character_id) > 0
+}
 
 pub State is store.Tables
 
@@ -54,7 +63,7 @@ pub State is saved_state.Stored {
   // This runs after every change, whichever mutation, job or sign-up made it. If a rule is broken,
   // nothing is saved.
   fn rules(before: State, after: State, edit tx: saved_state.Tx) {
-    State { names, characters, proposals } = after
+    State { names, characters, proposals, editions } = after
 
     only_own_name = names.all_changes(before.names, (member_id, _, _) => member_id == tx.user_id)
     tx.guard_rule(
@@ -88,5 +97,38 @@ pub State is saved_state.Stored {
     kept_readings =
       tx.keeps_rule("only its scholar enters, alters or removes a reading", by_its_scholar)
     proved require kept_readings
+
+    stays_as_it_was = editions.all_old_rows(before.editions, _ => false)
+    kept_editions = tx.keeps_rule("an edition is never changed or removed", stays_as_it_was)
+    proved require kept_editions
+
+    is_signed = editions.all_new_values(
+      before.editions,
+      saved => saved.editor_id,
+      id => id == tx.user_id and is_editor,
+    )
+    kept_signed = tx.keeps_rule("only an editor publishes", is_signed)
+    proved require kept_signed
+
+    is_complete = editions.all_changes(before.editions, (key, _, now) => {
+      saved = now else return true
+      saved.edition.ballots == ballot_box.open(proposals, names, key.0)
+    })
+
+    kept_complete = tx.keeps_rule("an edition holds every reading as it stood", is_complete)
+    proved require kept_complete
+
+    is_counted = editions.all_new_values(
+      before.editions,
+      saved => saved.edition,
+      edition_rules.follows_a_count,
+    )
+    kept_counted = tx.keeps_rule("an edition follows one of the counts", is_counted)
+    proved require kept_counted
+
+    is_explained =
+      editions.all_new_values(before.editions, saved => saved.edition, edition_rules.is_explained)
+    kept_explained = tx.keeps_rule("unless the counts agree, there's a reason", is_explained)
+    proved require kept_explained
   }
 }

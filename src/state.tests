@@ -1,6 +1,7 @@
 // These tests break each rule in `State.rules` on purpose. The mutations never do, so nothing else
 // would notice if a rule were weakened or removed.
 import ../share/count { reading_of }
+import ../share/reading { Ballot }
 
 const east = Character {
   word: Word { glyph: "東", meaning: "east", period: :middle_chinese },
@@ -11,12 +12,34 @@ fn proposal_by(scholar_id: Str, spelled: Str) -> Private<SavedProposal> {
   Private(scholar_id, SavedProposal { reading: reading_of(spelled), evidence: "" })
 }
 
+fn ballot_by(name: Str, spelled: Str) -> Ballot {
+  Ballot { scholar_id: name, scholar: name, reading: reading_of(spelled), evidence: "" }
+}
+
+// Ann and Bo are tied, and this edition says so.
+fn fair_edition() -> SavedEdition {
+  edition = Edition {
+    number: 1,
+    ballots: [ballot_by("ann", "t ung 平"), ballot_by("bo", "t ong 平")],
+    choice: :unresolved,
+    reading: none,
+    reason: "It's a tie.",
+    editor: "ed",
+    published_at: Moment.epoch(),
+  }
+
+  SavedEdition { edition, editor_id: "ed" }
+}
+
 // Returns whether the rules let this user make this edit.
 fn is_allowed(user_id: Str, role: Role, make_edit: fn(edit State)) -> Bool {
   var before = State {}
   before.characters.insert("east", east)
   before.characters.insert("unread", east)
   before.proposals.insert(("east", "ann"), proposal_by("ann", "t ung 平"))
+  before.proposals.insert(("east", "bo"), proposal_by("bo", "t ong 平"))
+  for name in ["ann", "bo"] { before.names.insert(name, name) }
+  before.editions.insert(("east", 1), fair_edition())
   var after = copy before, tx = saved_state.fake_tx(user_id, Moment.epoch(), role.rank)
   make_edit(edit after)
   saved_state.run_rules(before, after, edit tx)
@@ -64,4 +87,42 @@ test "only its scholar enters, alters or removes a reading" {
   expect is_allowed(user_id, role, db => db.proposals.put(("unread", "ann"), other)) == is_hers
   expect is_allowed(user_id, role, db => db.proposals.put(("east", "ann"), other)) == is_hers
   expect is_allowed(user_id, role, db => db.proposals.remove(("east", "ann"))) == is_hers
+}
+
+test "an edition is never changed or removed" {
+  var reworded = fair_edition()
+  reworded.edition.reason = "On second thought, it's still a tie."
+  expect not is_allowed("ed", :admin, db => db.editions.put(("east", 1), reworded))
+  expect not is_allowed("ed", :admin, db => db.editions.remove(("east", 1)))
+}
+
+fn may_publish(role: Role = :editor, tamper: fn(edit Edition)) -> Bool {
+  var next = fair_edition()
+  next.edition.number = 2
+  tamper(edit next.edition)
+  is_allowed("ed", role, db => db.editions.put(("east", 2), next))
+}
+
+test "only an editor publishes" {
+  for role in Role.all {
+    expect may_publish(role, _ => {}) == (role is :editor | :admin)
+  }
+}
+
+test "an edition holds every reading as it stood" {
+  expect not may_publish(edition => edition.ballots.clear())
+  expect not may_publish(edition => { edition.ballots[1].reading.final = "ang" })
+  expect not may_publish(edition => { edition.ballots[1].evidence = "A guess." })
+  expect not may_publish(edition => { edition.ballots[1].scholar = "Someone" })
+}
+
+test "an edition follows one of the counts" {
+  expect not may_publish(edition => {
+    edition.choice = each(:whole, :assembled, :unresolved)
+    edition.reading = reading_of("t ung 平")
+  })
+}
+
+test "unless the counts agree, there's a reason" {
+  expect not may_publish(edition => { edition.reason = " " })
 }
