@@ -57,6 +57,15 @@ pub fn needs_reason(ballots: [Ballot]) -> Bool { count.verdict(ballots) is not :
 
 pub fn Edition.has_reason(self) -> Bool { visible.says_something(@reason) }
 
+pub fn Edition.basis(self) -> Text {
+  match @choice {
+    :whole if count.verdict(@ballots) is :agreed => "Both counts agree"
+    :whole => "The most supported whole reading"
+    :assembled => "Assembled from the most supported parts"
+    :unresolved => "Left as a tie"
+  }
+}
+
 // The scholars who entered one reading.
 pub data Camp { reading: Reading, ballots: List<Ballot> }
 

@@ -2,11 +2,14 @@
 import icons { Icon }
 import router
 import widgets/dialog
+import ../../share/changes
 import ../../share/count
+import ../../share/edition { Edition }
 import ../../share/reading { Ballot }
 import ../../src/characters { Dossier }
 import ./ballot_table { BallotTable }
 import ./character_forms { SourcesDialog }
+import ./edition_card { EditionCard }
 import ./glyph { Glyph }
 import ./layout { Shell }
 import ./own_reading { OwnReading }
@@ -27,6 +30,9 @@ view CharacterScreen(id: Text) at "/characters/{id}" in Shell {
       if @dossier.may_keep { <KeeperButtons dossier={@dossier}/> }
     </div>
   </header>
+  if @dossier.editions.first() is some(latest) and @dossier.ballots is some(ballots) {
+    <EditionCard edition={latest} since={changes.between(latest.ballots, ballots)}/>
+  }
   if @dossier.may_vote { <OwnReading dossier={@dossier}/> }
   if @dossier.ballots is some(ballots) {
     <Standing ballots={ballots}/>
@@ -36,6 +42,21 @@ view CharacterScreen(id: Text) at "/characters/{id}" in Shell {
       <p>"You'll see every scholar's reading here once the editor has published."</p>
     </div>
   }
+  if @dossier.editions.size > 1 { <EarlierEditions editions={@dossier.editions[1..]}/> }
+}
+
+view EarlierEditions(editions: [Edition]) {
+  <section>
+    <h2>"Earlier editions"</h2>
+    for edition in editions {
+      <details>
+        <summary>"Edition {edition.number}"</summary>
+        <div class="stack">
+          <EditionCard edition={edition}/><BallotTable ballots={edition.ballots}/>
+        </div>
+      </details>
+    }
+  </section>
 }
 
 // The readings as they are now.
@@ -47,7 +68,10 @@ view Standing(ballots: List<Ballot>) {
     </div>
   } else {
     <section>
-      <h2>{headline(count.verdict(ballots))}</h2>
+      <hgroup>
+        <h2>{headline(count.verdict(ballots))}</h2>
+        <p>"As it stands today, with {ballots.size.with_noun("reading", "readings")}."</p>
+      </hgroup>
       <TwoCounts ballots={ballots}/>
     </section>
     <section>

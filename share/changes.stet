@@ -1,0 +1,24 @@
+// What the scholars have done since an edition.
+import ./reading { Ballot }
+
+pub table Kind | phrase: Str {
+  entered      | "has entered"
+  changed      | "has changed to"
+  reargued     | "has revised the evidence for"
+  withdrew     | "has withdrawn"
+}
+
+pub data Change { kind: Kind, ballot: Ballot }
+
+// A scholar's change of name isn't a change of reading.
+pub fn between(earlier: [Ballot], later: [Ballot]) -> List<Change> {
+  kept = later.filter_map(ballot => Change { kind: try kind_of(earlier, ballot), ballot })
+  gone = earlier.filter(ballot => not later.any(other => other.scholar_id == ballot.scholar_id))
+  kept + gone.map(ballot => Change { kind: :withdrew, ballot })
+}
+
+fn kind_of(earlier: [Ballot], ballot: Ballot) -> Kind? {
+  was = earlier.first_where(other => other.scholar_id == ballot.scholar_id) else return :entered
+  if was.reading != ballot.reading { return :changed }
+  if was.evidence != ballot.evidence { :reargued } else { none }
+}

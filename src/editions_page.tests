@@ -1,0 +1,84 @@
+// What a member reads once a character is published.
+import calls { Seen }
+import test_tabs { css }
+import server/scenarios
+import ./account { joined }
+import ./main { play }
+import ./readings
+import ./scenes { enter, paradox, proposal_of, study }
+
+with scenarios, test_tabs
+
+test "a published reading that nobody proposed is labeled, with every scholar beside it" {
+  play(() => {
+    group = study(paradox)
+    enter(group.scholars[4], group.id, "g ong 去", "Min dialects")
+    group.publish(:assembled, "Each part has a majority.")
+    tab = joined("mei").open_tab(group.address())
+    expect tab.texts(css(".decision > *")) == [
+      "Edition 1 · Assembled from the most supported parts",
+      "g ang 平 Assembled: no scholar entered this reading",
+      "Each part has a majority.",
+      "Published by ed on Mar 1, 2027",
+      "Counted whole: k ang 平 Entered by 2 of 5 scholars",
+    ]
+    expect tab.texts(css(".camp .syllable, .camp li")) == [
+      "k ang 平", "ann", "bo", "g ang 上", "cy", "g eng 平", "di", "g ong 去", "eve Min dialects",
+    ]
+  })
+}
+
+test "an assembled reading that was passed over is labeled too" {
+  play(() => {
+    group = study(paradox)
+    group.publish(:whole, "Someone should stand behind it.")
+    tab = joined("mei").open_tab(group.address())
+    expect tab.texts(css(".decision > .outcome, .supporters, .other-count")) == [
+      "k ang 平 Entered by 2 of 5 scholars",
+      "ann and bo",
+      "Counted in parts: g ang 平 Assembled: no scholar entered this reading",
+    ]
+    expect tab.texts(css(".camp li")) == ["cy", "di", "eve"]
+  })
+}
+
+test "an unresolved edition has no reading, and lists everyone's" {
+  play(() => {
+    group = study(["k ang 平", "g ang 平"])
+    group.publish(:unresolved, "We need more evidence.")
+    tab = joined("mei").open_tab(group.address())
+    expect tab.count(css(".decision .syllable")) == 0
+    expect tab.texts(css(".other-count")) == [
+      "Counted whole: a tie, which stays unresolved",
+      "Counted in parts: a tie, which stays unresolved",
+    ]
+    expect tab.texts(css(".camp .syllable")) == ["k ang 平", "g ang 平"]
+  })
+}
+
+test "later changes are listed beside an edition, which is kept when another follows" {
+  play(() => {
+    group = study(paradox)
+    group.publish(:assembled, "Each part has a majority.")
+    enter(group.scholars[0], group.id, "k ang 平", "古郎切")
+    enter(group.scholars[2], group.id, "k ang 平")
+    group.scholars[3].send(Server.readings.withdraw(group.id, Seen.of(proposal_of("g eng 平"))))
+    enter(joined("fu", :scholar), group.id, "g ang 平")
+    tab = joined("mei").open_tab(group.address())
+    expect tab.texts(css(".since li")) == [
+      "ann has revised the evidence for k ang 平 古郎切",
+      "cy has changed to k ang 平",
+      "fu has entered g ang 平",
+      "di has withdrawn g eng 平",
+    ]
+
+    group.publish(:whole, "")
+    tab.reload()
+    tab.click("Edition 1")
+    expect tab.count(css(".since")) == 0
+    expect tab.texts(css(".decision > .outcome")) == [
+      "k ang 平 Entered by 3 of 5 scholars",
+      "g ang 平 Assembled: no scholar entered this reading",
+    ]
+  })
+}
