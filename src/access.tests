@@ -17,6 +17,7 @@ test "each route keeps users apart" with scenarios {
     :shared("/_calls/reset/*"),
     :shared("/_calls/characters/list"),
     :shared("/_calls/characters/one"),
+    :shared("/_calls/readings/awaited"),
     :shared_input("/_calls/readings/*", "id"),  // It's a character's id, and not a reading's.
   ])
 }

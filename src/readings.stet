@@ -1,10 +1,11 @@
-// A scholar's own reading. Neither call takes a scholar's id, so they can't reach anyone else's.
+// The scholars' readings. No mutation takes a scholar's id, so none can reach someone else's.
 import calls { Edit, Seen }
 import server/backend { Tx, User }
 import server/private_rows { Private }
 import ../share/reading { Proposal }
 import ./access
-import ./state { SavedProposal, State }
+import ./account
+import ./state { database, SavedProposal, State }
 
 // Enters a reading or changes it. An Edit that began from none can't overwrite a reading that was
 // entered meanwhile on another device.
@@ -29,4 +30,16 @@ export mutation withdraw(user: User, edit db: State, edit tx: Tx, id: Text, seen
   proposal = access.own_proposal(db, user, id) else return
   seen.check_unchanged(proposal)
   db.proposals.remove((id, tx.user_id))
+}
+
+// The names of the scholars who could enter a reading of this character, and haven't.
+export query awaited(user: User, id: Text) -> List<Text> {
+  db = database.state()
+  ballots = access.ballots(db, user, id) else return []
+  voters = database.members().list().items.filter(member => {
+    access.may(member.role, :vote) and not member.disabled and not member.invited
+  })
+
+  silent = voters.filter(member => not ballots.any(ballot => ballot.scholar_id == member.id))
+  silent.map(member => Text(account.name_of(db, member.id)))
 }

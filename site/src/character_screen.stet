@@ -1,5 +1,6 @@
 // One character, with all that the viewer may see and do about it.
 import icons { Icon }
+import locale
 import router
 import widgets/dialog
 import ../../share/changes
@@ -7,16 +8,20 @@ import ../../share/count
 import ../../share/edition { Edition }
 import ../../share/reading { Ballot }
 import ../../src/characters { Dossier }
+import ../../src/publishing { Docket }
+import ../../src/readings
 import ./ballot_table { BallotTable }
 import ./character_forms { SourcesDialog }
 import ./edition_card { EditionCard }
 import ./glyph { Glyph }
 import ./layout { Shell }
 import ./own_reading { OwnReading }
+import ./publish_dialog { PublishDialog }
 import ./two_counts { TwoCounts, headline }
 
 view CharacterScreen(id: Text) at "/characters/{id}" in Shell {
   live dossier = await Server.characters.one(id)
+  live awaited = await Server.readings.awaited(id)
 
   <title>"{@dossier.word.glyph} {@dossier.word.meaning}"</title>
   <header class="masthead">
@@ -26,8 +31,9 @@ view CharacterScreen(id: Text) at "/characters/{id}" in Shell {
       <h1>{@dossier.word.meaning}</h1>
       <p class="prose">{@dossier.sources}</p>
     </hgroup>
-    <div class="row">
+    <div class="row screen-only">
       if @dossier.may_keep { <KeeperButtons dossier={@dossier}/> }
+      if @dossier.may_publish { <PublishButton dossier={@dossier} awaited={@awaited}/> }
     </div>
   </header>
   if @dossier.editions.first() is some(latest) and @dossier.ballots is some(ballots) {
@@ -35,7 +41,7 @@ view CharacterScreen(id: Text) at "/characters/{id}" in Shell {
   }
   if @dossier.may_vote { <OwnReading dossier={@dossier}/> }
   if @dossier.ballots is some(ballots) {
-    <Standing ballots={ballots}/>
+    <Standing ballots={ballots} awaited={@awaited}/>
   } else {
     <div class="empty">
       <h2>"Still under study"</h2>
@@ -60,7 +66,7 @@ view EarlierEditions(editions: [Edition]) {
 }
 
 // The readings as they are now.
-view Standing(ballots: List<Ballot>) {
+view Standing(ballots: List<Ballot>, awaited: List<Text>) {
   if ballots.is_empty() {
     <div class="empty">
       <h2>{headline(:no_readings)}</h2>
@@ -79,7 +85,22 @@ view Standing(ballots: List<Ballot>) {
         <h2>"Each scholar's reading"</h2><p>"The colored parts have the most support."</p>
       </hgroup>
       <BallotTable ballots={ballots}/>
+      if not awaited.is_empty() {
+        <p class="muted">"Still to hear from {locale.list(awaited)}."</p>
+      }
     </section>
+  }
+}
+
+view PublishButton(dossier: Dossier, awaited: List<Text>) {
+  live docket = Docket { ballots: dossier.ballots else [], edition_count: dossier.editions.size }
+  var is_open = false
+
+  <button class="primary" disabled={@docket.ballots.is_empty()} on.click={@is_open = true}>
+    <Icon name={icons.stamp}/>"Publish an edition"
+  </button>
+  if @is_open {
+    <PublishDialog id={dossier.id} docket={@docket} awaited={awaited} on.close={@is_open = false}/>
   }
 }
 
