@@ -1,4 +1,5 @@
 // The two counts. The server and the page both use these, so they can't disagree.
+import fields
 import ./plurality { winner, wins }
 import ./reading { Ballot, Part, Reading, Slot }
 
@@ -60,6 +61,8 @@ pub fn verdict(ballots: [Ballot]) -> Verdict {
 // A reading, and how many scholars entered it. Screens draw a result only from this, so they can't
 // lose track of whether it needs the label.
 pub data Supported { reading: Reading, votes: Size, voters: Size }
+
+pub Supported is fields.Fields
 
 pub const unproposed_label = "Assembled: no scholar entered this reading"
 

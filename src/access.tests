@@ -15,7 +15,7 @@ test "each route keeps users apart" with scenarios {
   set_time_limit(5m)
   access_test.run(play, set_up_users, [
     :shared("/_calls/reset/*"),
-    :shared("/_calls/characters/list"),
+    :shared("/_calls/overview/list"),
     :shared("/_calls/characters/one"),
     :shared("/_calls/readings/awaited"),
     :shared_input("/_calls/readings/*", "id"),  // It's a character's id, and not a reading's.

@@ -1,6 +1,5 @@
 // The characters that the group is studying, which the editor chooses.
 import calls { Edit }
-import fields
 import unicode
 import server/backend { Tx, User }
 import ../share/edition { Edition }
@@ -8,20 +7,6 @@ import ../share/reading { Ballot, Proposal }
 import ../share/word { Sources, Word }
 import ./access
 import ./state { Character, State }
-
-pub data Listed { key id: Text, word: Word }
-
-pub Listed is fields.Fields
-
-pub data Overview { characters: List<Listed>, may_keep: Bool }
-
-// The newest come first.
-export query list(user: User, db: State) -> Overview {
-  characters = access.characters(db, user)
-    .reversed()
-    .map(((id, character)) => Listed { id, word: character.word })
-  Overview { characters, may_keep: access.may(user.role, :keep_characters) }
-}
 
 // All that a character's screen shows.
 pub data Dossier {

@@ -2,6 +2,7 @@ import test_tabs { css }
 import server/scenarios { anonymous }
 import ./account { joined }
 import ./main { play }
+import ./overview
 import ./scenes { add_character, word_of }
 
 with scenarios
@@ -11,7 +12,7 @@ test "a new group has no characters, and a visitor can't ask" with test_tabs {
     expect joined("ann")
       .open_tab("/")
       .is_visible("There are no characters yet. An editor adds them.")
-    expect anonymous().send(Server.characters.list()) fails e and e.kind is :signed_out
+    expect anonymous().send(Server.overview.list()) fails e and e.kind is :signed_out
   })
 }
 

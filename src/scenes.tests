@@ -70,3 +70,30 @@ pub fn Study.publish(self, choice: Choice, reason: Reason) {
 }
 
 pub fn Study.editions(self) -> List<Edition> { @editor.send(Server.characters.one(@id)).editions }
+
+// Has a character at each stage. From the oldest:
+// - ridge is published with a reading that nobody proposed.
+// - east was published from one reading, and has had a second since.
+// - horse is published as unresolved.
+// - wind is unpublished. Its whole readings are tied, and its parts give one that's nobody's.
+// - moon has no readings.
+pub fn busy_group() -> Study {
+  group = study(paradox)
+  Study { editor, scholars, .. } = group
+  group.publish(:assembled, "Each part has a majority.")
+
+  east = add_character(editor, "東", "east")
+  enter(scholars[0], east, "t ung 平")
+  publish_as(editor, east, :whole, "")
+  enter(scholars[1], east, "t ung 平")
+
+  horse = add_character(editor, "馬", "horse")
+  enter(scholars[0], horse, "m a 上", "莫下切")
+  enter(scholars[1], horse, "m æ 上")
+  publish_as(editor, horse, :unresolved, "We need more evidence.")
+
+  wind = add_character(editor, "風", "wind")
+  for i, spelled in ["p ung 去", "p um 平", "f ung 平"] { enter(scholars[i], wind, spelled) }
+  _ = add_character(editor, "月", "moon")
+  group
+}

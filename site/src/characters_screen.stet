@@ -1,20 +1,40 @@
 // The first screen, which lists every character.
 import icons { Icon }
-import extra/data_table { DataTable, FilterOption, Query }
-import ../../share/word { Period }
-import ../../src/characters { Listed }
+import extra/data_table { DataTable, Query }
+import widgets/tabs
+import ../../src/overview { Listed }
+import ./character_cells { Cell, columns }
 import ./character_forms { NewCharacterDialog }
-import ./glyph { Glyph }
 import ./layout { Shell }
 
+// The tabs above the list.
+table Shelf  | label: Str        | if_empty: Str {
+  everything | "All"             | "There are no characters yet. An editor adds them."
+  waiting    | "Waiting for you" | "Nothing is waiting for you."
+  split      | "Counts differ"   | "The two counts don't differ on any character."
+  unproposed | "Nobody proposed" | "No count has given a reading that nobody entered."
+  tied       | "Tied"            | "No count is tied."
+}
+
+fn Shelf.holds(self, listed: Listed) -> Bool {
+  match self {
+    :everything => true
+    :waiting => listed.needs_viewer
+    :split => listed.verdict == :split
+    :unproposed => listed.is_unproposed
+    :tied => listed.verdict == :tied
+  }
+}
+
 view CharactersScreen(
+  edit show: Shelf = :everything,
   edit search: Text = "",
   edit filter: Text = "",
   edit sort: Text = "",
   edit page: Int = 1,
   edit page_size: Int = 25,
 ) at "/" in Shell {
-  live overview = await Server.characters.list()
+  live group = await Server.overview.list()
   live query = Query {
     search: @search,
     filter: @filter,
@@ -24,7 +44,7 @@ view CharactersScreen(
   }
 
   live table = data_table.table(
-    @overview.characters,
+    @group.characters.filter(listed => @show.holds(listed)),
     listed => listed.id,
     columns(),
     @query,
@@ -37,38 +57,28 @@ view CharactersScreen(
     <hgroup>
       <h1>"Characters"</h1><p>"Each is counted twice: as whole readings, and part by part."</p>
     </hgroup>
-    if @overview.may_keep {
+    if @group.may_keep {
       <button class="primary" on.click={@is_adding = true}>
         <Icon name={icons.plus}/>"Add a character"
       </button>
     }
   </header>
-  <DataTable
-    table={@table}
-    label="Characters"
-    empty="There are no characters yet. An editor adds them."
+  <tabs.Tabs
+    id="shelves"
+    aria-label="Which characters"
+    items={Shelf.all.filter(shelf => shelf is not :waiting or @group.has_duties)}
+    selected={@show}
+    on.select={(@show, @page) = (value, 1)}
   >
-    view cell(listed, field) { <Cell listed={listed} field={field}/> }
-  </DataTable>
-  if @is_adding { <NewCharacterDialog on.close={@is_adding = false}/> }
-}
-
-fn columns() -> List<data_table.Column> {
-  periods = Period.all.map(period => FilterOption { value: period.name, label: period.label })
-  [
-    data_table.column("word.meaning", "Character", also_shows: ["word.glyph"]),
-    data_table.column("word.period", "Period", options: periods),
-  ]
-}
-
-view Cell(listed: Listed, field: Str) {
-  match field {
-    "word.meaning" => {
-      <a class="row-link headword" href="/characters/{listed.id}">
-        <Glyph text={listed.word.glyph}/>
-        <span>{listed.word.meaning}</span>
-      </a>
+    view label(shelf) {
+      "{shelf.label} "
+      <span class="badge">"{@group.characters.count(listed => shelf.holds(listed))}"</span>
     }
-    else => "{listed.word.period.label}"
-  }
+  </tabs.Tabs>
+  <tabs.Panel id="shelves">
+    <DataTable table={@table} label="Characters" empty={@show.if_empty}>
+      view cell(listed, field) { <Cell listed={listed} field={field}/> }
+    </DataTable>
+  </tabs.Panel>
+  if @is_adding { <NewCharacterDialog on.close={@is_adding = false}/> }
 }

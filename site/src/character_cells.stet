@@ -1,0 +1,63 @@
+// The columns of the list of characters.
+import extra/data_table { Column, FilterOption, column }
+import ../../share/count { Verdict }
+import ../../share/word { Period }
+import ../../src/overview { Listed, Published }
+import ./glyph { Glyph }
+import ./syllable { Outcome }
+
+pub fn columns() -> List<Column> {
+  periods = Period.all.map(period => FilterOption { value: period.name, label: period.label })
+  [
+    column("word.meaning", "Character", cell_class: "wrap", also_shows: ["word.glyph"]),
+    column("word.period", "Period", options: periods),
+    column("reading_count", "Readings"),
+    column("verdict", "Counts"),
+    column("publication", "Published", cell_class: "wrap", has_data: false),
+  ]
+}
+
+pub view Cell(listed: Listed, field: Str) {
+  match field {
+    "word.meaning" => {
+      <a class="row-link headword" href="/characters/{listed.id}">
+        <Glyph text={listed.word.glyph}/>
+        <span class="meaning">{listed.word.meaning}</span>
+      </a>
+    }
+    "word.period" => "{listed.word.period.label}"
+    "reading_count" => if listed.reading_count is some(count) {
+      <span class="reading-count">"{count}"</span>
+    }
+    "verdict" => if listed.verdict is some(verdict) { <VerdictBadge verdict={verdict}/> }
+    else => <span class="publication"><Publication published={listed.published}/></span>
+  }
+}
+
+view VerdictBadge(verdict: Verdict) {
+  match verdict {
+    :no_readings => <span class="verdict muted">"None yet"</span>
+    :agreed => <span class="verdict status success">"Agree"</span>
+    :split => <span class="verdict status danger">"Differ"</span>
+    :tied => <span class="verdict status warning">"Tied"</span>
+  }
+}
+
+view Publication(published: Published?) {
+  if published is some(latest) {
+    if latest.outcome is some(supported) {
+      <Outcome supported={supported}/>
+      if latest.minority_readings > 0 {
+        " "
+        <span class="badge">
+          {latest.minority_readings.with_noun("minority reading", "minority readings")}
+        </span>
+      }
+    } else {
+      <i>"Unresolved"</i>
+    }
+    if latest.has_changes_since { " "<span class="badge warning">"Changes since"</span> }
+  } else {
+    <span class="muted">"Under study"</span>
+  }
+}
