@@ -18,7 +18,8 @@ h2 { font-family: var(--font-heading); font-size: 1.5rem }
 
 .eyebrow { color: var(--muted-foreground); font: 600 0.8rem var(--font-sans); letter-spacing: 0.03em }
 .prose { max-width: 70ch; white-space: pre-line; overflow-wrap: anywhere }
-.headword { display: flex; align-items: center; gap: 0.85rem; text-decoration: none }
+.headword { display: flex; align-items: center; gap: 0.85rem; color: inherit; text-decoration: none }
+.entry { break-inside: avoid }
 .masthead { display: flex; flex-wrap: wrap; align-items: center; gap: 1rem 1.5rem }
 .masthead hgroup { flex: 1 1 12rem; min-width: 0 }
 

@@ -18,6 +18,7 @@ test "each route keeps users apart" with scenarios {
     :shared("/_calls/overview/list"),
     :shared("/_calls/characters/one"),
     :shared("/_calls/readings/awaited"),
+    :shared("/_calls/handbook/*"),
     :shared_input("/_calls/readings/*", "id"),  // It's a character's id, and not a reading's.
   ])
 }

@@ -6,6 +6,7 @@ import ./layout { Layout }
 import ./account_screen
 import ./character_screen
 import ./characters_screen
+import ./handbook_screen
 import ./people_screen
 import ./reset_screens
 import ./sign_in { SignInForm }

@@ -36,6 +36,9 @@ pub view Shell(children: view()) in Layout {
         <a href="/" aria-current={if @section == "characters" { "page" }}>
           <Icon name={icons.languages}/>"Characters"
         </a>
+        <a href="/handbook" aria-current={if @section == "handbook" { "page" }}>
+          <Icon name={icons.book_open}/>"Handbook"
+        </a>
         if @me.role is :admin {
           <a href="/people" aria-current={if @section == "people" { "page" }}>
             <Icon name={icons.users}/>"People"

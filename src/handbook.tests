@@ -1,0 +1,62 @@
+import test_tabs { css }
+import server/scenarios
+import ./account { joined }
+import ./main { play }
+import ./scenes { add_character, busy_group, enter, publish_as }
+
+with scenarios, test_tabs
+
+test "the handbook has each published character, with its minority note" {
+  play(() => {
+    tab = joined("mei").open_tab("/handbook")
+    expect tab.is_visible("Each character appears here once the editor publishes it.")
+    _ = busy_group()
+    tab.reload()
+    expect tab.is_visible("3 characters published, with every minority reading.")
+    expect tab.texts(css(".entry h2")) == ["ridge", "east", "horse"]
+    expect tab.texts(css(".camp b")) == ["ann", "bo", "cy", "di", "eve", "ann", "bo"]
+    expect tab.texts(css(".since li")) == ["bo has entered t ung 平"]
+    tab.set_printing(true)
+    expect tab.is_visible("Assembled: no scholar entered this reading")
+  })
+}
+
+test "the download keeps the label and every scholar's reading" {
+  play(() => {
+    _ = busy_group()
+    tab = joined("mei").open_tab("/handbook")
+    tab.click("Download all")
+    expect tab.downloads()[0].text().lines()[1..] == [
+      "岡,ridge,Middle Chinese,1,Published: Assembled from the most supported parts,g,ang,平,Assembled: no scholar entered this reading,Each part has a majority.",
+      "岡,ridge,Middle Chinese,1,Minority note,k,ang,平,ann,",
+      "岡,ridge,Middle Chinese,1,Minority note,k,ang,平,bo,",
+      "岡,ridge,Middle Chinese,1,Minority note,g,ang,上,cy,",
+      "岡,ridge,Middle Chinese,1,Minority note,g,eng,平,di,",
+      "岡,ridge,Middle Chinese,1,Minority note,g,ong,去,eve,",
+      "東,east,Middle Chinese,1,Published: Both counts agree,t,ung,平,Entered by 1 of 1 scholar,",
+      "東,east,Middle Chinese,1,In support,t,ung,平,ann,",
+      "東,east,Middle Chinese,1,Since this edition: entered,t,ung,平,bo,",
+      "馬,horse,Middle Chinese,1,Published: Left as a tie,,,,,We need more evidence.",
+      "馬,horse,Middle Chinese,1,Minority note,m,a,上,ann,莫下切",
+      "馬,horse,Middle Chinese,1,Minority note,m,æ,上,bo,",
+    ]
+  })
+}
+
+test "the second page starts where the first one ends" {
+  play(() => {
+    (editor, ann) = (joined("ed", :editor), joined("ann", :scholar))
+    for number in 1..=22 {
+      id = add_character(editor, "東", "sense {number}")
+      enter(ann, id, "t ung 平")
+      publish_as(editor, id, :whole, "")
+    }
+
+    tab = ann.open_tab("/handbook")
+    expect tab.texts(css(".entry h2")).last() == "sense 20"
+    tab.click("Next page")
+    expect tab.texts(css(".entry h2")) == ["sense 21", "sense 22"]
+    expect ann.send(Server.handbook.leaf(99)).number == 2
+      and ann.send(Server.handbook.leaf(-1)).number == 1
+  })
+}
