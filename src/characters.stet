@@ -6,6 +6,8 @@ import ../share/edition { Edition }
 import ../share/reading { Ballot, Proposal }
 import ../share/word { Sources, Word }
 import ./access
+import ./lookalikes
+import ./lookalikes { Lookalikes }
 import ./state { Character, State }
 
 // All that a character's screen shows.
@@ -14,6 +16,7 @@ pub data Dossier {
   word: Word,
   sources: Sources,
   ballots: List<Ballot>?,  // This is none while they're hidden from the viewer.
+  lookalikes: List<Lookalikes>,
   own: Proposal?,
   editions: List<Edition>,  // The newest comes first.
   may_vote: Bool,
@@ -24,12 +27,14 @@ pub data Dossier {
 
 export query one(user: User, db: State, id: Text) -> Dossier {
   Character { word, sources } = access.character(db, user, id)
+  ballots = access.ballots(db, user, id)
   may_keep = access.may(user.role, :keep_characters)
   Dossier {
     id,
     word,
     sources,
-    ballots: access.ballots(db, user, id),
+    ballots,
+    lookalikes: lookalikes.find(ballots else []),
     own: access.own_proposal(db, user, id),
     editions: access.editions(db, user, id),
     may_vote: access.may(user.role, :vote),

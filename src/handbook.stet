@@ -50,7 +50,7 @@ export query sheet(user: User, db: State) -> Text {
   for entry in entries(db, user) {
     Word { glyph, meaning, period } = entry.word
     start: List<Text> = [glyph, meaning, period.label, "{entry.edition.number}"]
-    for rest in rows(entry) { writer.write_row(start + rest) }
+    for rest in rows(entry) { writer.write_row(copy start + rest) }
   }
 
   // Without the byte-order mark, Excel garbles Chinese.

@@ -1,12 +1,9 @@
 // One character, with all that the viewer may see and do about it.
 import icons { Icon }
-import locale
 import router
 import widgets/dialog
 import ../../share/changes
-import ../../share/count
 import ../../share/edition { Edition }
-import ../../share/reading { Ballot }
 import ../../src/characters { Dossier }
 import ../../src/publishing { Docket }
 import ../../src/readings
@@ -17,7 +14,7 @@ import ./glyph { Glyph }
 import ./layout { Shell }
 import ./own_reading { OwnReading }
 import ./publish_dialog { PublishDialog }
-import ./two_counts { TwoCounts, headline }
+import ./standing { Standing }
 
 view CharacterScreen(id: Text) at "/characters/{id}" in Shell {
   live dossier = await Server.characters.one(id)
@@ -41,7 +38,7 @@ view CharacterScreen(id: Text) at "/characters/{id}" in Shell {
   }
   if @dossier.may_vote { <OwnReading dossier={@dossier}/> }
   if @dossier.ballots is some(ballots) {
-    <Standing ballots={ballots} awaited={@awaited}/>
+    <Standing ballots={ballots} lookalikes={@dossier.lookalikes} awaited={@awaited}/>
   } else {
     <div class="empty">
       <h2>"Still under study"</h2>
@@ -63,33 +60,6 @@ view EarlierEditions(editions: [Edition]) {
       </details>
     }
   </section>
-}
-
-// The readings as they are now.
-view Standing(ballots: List<Ballot>, awaited: List<Text>) {
-  if ballots.is_empty() {
-    <div class="empty">
-      <h2>{headline(:no_readings)}</h2>
-      <p>"Both counts appear here as the scholars enter their readings."</p>
-    </div>
-  } else {
-    <section>
-      <hgroup>
-        <h2>{headline(count.verdict(ballots))}</h2>
-        <p>"As it stands today, with {ballots.size.with_noun("reading", "readings")}."</p>
-      </hgroup>
-      <TwoCounts ballots={ballots}/>
-    </section>
-    <section>
-      <hgroup>
-        <h2>"Each scholar's reading"</h2><p>"The colored parts have the most support."</p>
-      </hgroup>
-      <BallotTable ballots={ballots}/>
-      if not awaited.is_empty() {
-        <p class="muted">"Still to hear from {locale.list(awaited)}."</p>
-      }
-    </section>
-  }
 }
 
 view PublishButton(dossier: Dossier, awaited: List<Text>) {
