@@ -65,3 +65,12 @@ test "spellings that look alike are pointed out, and still counted apart" {
     expect tab.texts(css(".by-parts li")) == ["kh 1", "kʰ 1", "g 1", "ang 3", "平 3"]
   })
 }
+
+test "a visitor who follows a link sees a made-up vote, and not the group's" {
+  play(() => {
+    tab = test_tabs.open_tab(study(["ts ung 平"]).address())
+    expect tab.texts(css(".count .outcome"))
+      == ["k ɑŋ A Entered by 2 of 5 scholars", "g ɑŋ A Assembled: no scholar entered this reading"]
+    expect tab.is_visible("Sign in") and not tab.screen().contains("ridge")
+  })
+}
