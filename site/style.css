@@ -19,7 +19,10 @@ h2 { font-family: var(--font-heading); font-size: 1.5rem }
 .eyebrow { color: var(--muted-foreground); font: 600 0.8rem var(--font-sans); letter-spacing: 0.03em }
 .prose { max-width: 70ch; white-space: pre-line; overflow-wrap: anywhere }
 .headword { display: flex; align-items: center; gap: 0.85rem; color: inherit; text-decoration: none }
-.entry { break-inside: avoid }
+td .headword, td .prose { margin-block: 0.3rem }
+.alert { max-width: none }
+.entry { --gap: 0.75rem; margin-top: 1rem; break-inside: avoid }
+.entry :is(h2, article) { margin: 0 }
 .masthead { display: flex; flex-wrap: wrap; align-items: center; gap: 1rem 1.5rem }
 .masthead hgroup { flex: 1 1 12rem; min-width: 0 }
 

@@ -60,7 +60,7 @@ test "spellings that look alike are pointed out, and still counted apart" {
   play(() => {
     tab = study(["kh ang 平", "kʰ ang 平", "g ang 平"]).editors_tab()
     expect tab.texts(css(".alert")) == [
-      "The initials “kh” and “kʰ” look alike, but are different text, so they're counted apart.",
+      "The initials “kh” (ann) and “kʰ” (bo) look alike, but are different text, so they're counted apart.",
     ]
     expect tab.texts(css(".by-parts li")) == ["kh 1", "kʰ 1", "g 1", "ang 3", "平 3"]
   })

@@ -21,7 +21,7 @@ test "the list says where each character stands" {
       "Under study",
       "Under study",
       "Unresolved",
-      "t ung 平 Entered by 1 of 1 scholar Changes since",
+      "t ung 平 Entered by 1 of 1 scholar Changed since",
       "g ang 平 Assembled: no scholar entered this reading 4 minority readings",
     ]
   })

@@ -20,16 +20,18 @@ pub view BallotTable(ballots: List<Ballot>) {
         part = ballot.reading.part(slot)
         <Piece slot={slot} text={part} is_plain={winner(count.parts(ballots, slot)) != part}/>
       } else {
-        "{@table.cell_text(ballot, field)}"
+        <p class="prose">{@table.cell_text(ballot, field)}</p>
       }
     }
   </data_table.Table>
 }
 
 fn columns() -> List<data_table.Column> {
-  var all: List<data_table.Column> = [data_table.column("scholar", "Scholar")]
+  var all: List<data_table.Column> = [
+    data_table.column("scholar", "Scholar", width: 180, cell_class: "wrap"),
+  ]
   for slot in Slot.all {
-    all.push(data_table.column("reading.{slot.name}", slot.label))
+    all.push(data_table.column("reading.{slot.name}", slot.label, width: 110, cell_class: "wrap"))
   }
 
   all.push(data_table.column("evidence", "Evidence", sortable: false, cell_class: "wrap"))

@@ -12,7 +12,7 @@ pub fn columns() -> List<Column> {
     column("word.meaning", "Character", cell_class: "wrap", also_shows: ["word.glyph"]),
     column("word.period", "Period", options: periods),
     column("reading_count", "Readings"),
-    column("verdict", "Counts"),
+    column("verdict", "Counts today"),
     column("publication", "Published", cell_class: "wrap", has_data: false),
   ]
 }
@@ -56,7 +56,7 @@ view Publication(published: Published?) {
     } else {
       <i>"Unresolved"</i>
     }
-    if latest.has_changes_since { " "<span class="badge warning">"Changes since"</span> }
+    if latest.has_changes_since { " "<span class="badge warning">"Changed since"</span> }
   } else {
     <span class="muted">"Under study"</span>
   }

@@ -7,9 +7,10 @@
 }
 
 .decision, .margin, .minority, .since { display: flex; flex-direction: column; gap: 0.75rem }
+p, ul { margin: 0 }
 .supporters { margin-top: -0.6rem; font-weight: 600 }
 .signature { font-size: 0.85rem }
-blockquote { color: var(--foreground); font: 1.15rem / 1.45 var(--font-heading) }
+blockquote { margin: 0.4rem 0; padding-left: 1rem; border-left: 2px solid var(--border); color: var(--foreground); font: 1.15rem / 1.45 var(--font-heading) }
 
 .other-count, .camp { display: flex; flex-wrap: wrap; gap: 0.4rem 1rem; padding-top: 0.75rem; border-top: 1px solid var(--border) }
 .other-count { align-items: center }

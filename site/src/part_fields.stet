@@ -2,6 +2,7 @@
 // scholars wrote, and there are keys for the symbols that keyboards lack.
 import editing { Draft }
 import widgets/combobox { Combobox }
+import widgets/floating
 import widgets/list_keys
 import ../../share/count
 import ../../share/plurality { ranked, votes_for }
@@ -12,6 +13,9 @@ table symbols(slot: Slot) -> Str {
   :final   => "ɑ ɐ æ ɛ ə ɨ ɪ ɔ ɯ ʉ ʊ ʌ ɤ ø ŋ ʷ ː"
   :tone    => "平 上 去 入 陰 陽 ʔ ∅"
 }
+
+// Below the field, the suggestions would cover its keys.
+const above_the_field = floating.Placement { side: :top }
 
 pub view PartFields(edit reading: Draft<Reading>, ballots: List<Ballot>) {
   <div class="parts">
@@ -34,6 +38,7 @@ view PartField(slot: Slot, edit part: Draft<Part>, ballots: List<Ballot>) {
         text={@part.text()}
         options={@offered}
         no_options=""
+        placement={above_the_field}
         form-part={edit @part}
         required
         autocapitalize="off"

@@ -18,11 +18,7 @@ pub view Standing(ballots: List<Ballot>, lookalikes: List<Lookalikes>, awaited: 
         <h2>{headline(count.verdict(ballots))}</h2>
         <p>"As it stands today, with {ballots.size.with_noun("reading", "readings")}."</p>
       </hgroup>
-      for i, alike in lookalikes key i {
-        <p class="alert warning">
-          "The {alike.slot.name}s {locale.list(alike.spellings.map(it => "“{it}”"))} look alike, but are different text, so they're counted apart."
-        </p>
-      }
+      for i, alike in lookalikes key i { <LookalikeWarning alike={alike} ballots={ballots}/> }
       <TwoCounts ballots={ballots}/>
     </section>
     <section>
@@ -35,4 +31,16 @@ pub view Standing(ballots: List<Ballot>, lookalikes: List<Lookalikes>, awaited: 
       }
     </section>
   }
+}
+
+// Two spellings may be drawn just the same, so this says who wrote each.
+view LookalikeWarning(alike: Lookalikes, ballots: List<Ballot>) {
+  live credited = alike.spellings.map(spelling => {
+    writers = ballots.filter(ballot => ballot.reading.part(alike.slot) == spelling)
+    "“{spelling}” ({writers.map(ballot => ballot.scholar).join(", ")})"
+  })
+
+  <p class="alert warning">
+    "The {alike.slot.name}s {locale.list(@credited)} look alike, but are different text, so they're counted apart."
+  </p>
 }
