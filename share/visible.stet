@@ -2,9 +2,16 @@
 // full-width space.
 
 pub table is_invisible(char: Char) -> Bool {
-  '\u{0}'..='\u{20}' or '\u{7f}'..='\u{a0}' or '\u{ad}' or '\u{34f}' => true
+  // Controls and spaces.
+  '\u{0}'..='\u{20}' or '\u{7f}'..='\u{a0}' or '\u{1680}' or '\u{2800}' or '\u{3000}' => true
+  // Typographers' spaces, joiners, and marks of direction.
   '\u{2000}'..='\u{200f}' or '\u{2028}'..='\u{202f}' or '\u{205f}'..='\u{206f}' => true
-  '\u{3000}' or '\u{3164}' or '\u{fe00}'..='\u{fe0f}' or '\u{feff}' => true
+  '\u{ad}' or '\u{34f}' or '\u{61c}' or '\u{feff}' or '\u{fff0}'..='\u{fff8}' => true
+  // Fillers, and other scripts' formatting.
+  '\u{115f}'..='\u{1160}' or '\u{17b4}'..='\u{17b5}' or '\u{3164}' or '\u{ffa0}' => true
+  '\u{1bca0}'..='\u{1bca3}' or '\u{1d173}'..='\u{1d17a}' => true
+  // Variation selectors and tags.
+  '\u{180b}'..='\u{180f}' or '\u{fe00}'..='\u{fe0f}' or '\u{e0000}'..='\u{e0fff}' => true
   else => false
 }
 
