@@ -1,0 +1,89 @@
+#!/usr/bin/env python3
+# Runs the built server with a large group's work in it, and publishes the longest edition that the
+# group could write.
+import http.client, json, os, re, subprocess, time
+from concurrent.futures import ThreadPoolExecutor
+
+SCHOLARS, CHARACTERS = 15, 400
+PASSWORD = "a-long-password"
+
+
+class Client:
+    def __init__(self):
+        self.headers = {"content-type": "application/json", "origin": os.environ["URL"]}
+
+    def call(self, export, **arguments):
+        connection = http.client.HTTPConnection("127.0.0.1", int(os.environ["PORT"]), timeout=60)
+        connection.request("POST", f"/_calls/{export}", json.dumps(arguments), self.headers)
+        reply = connection.getresponse()
+        body = reply.read()
+        connection.close()
+        assert reply.status == 200, (export, reply.status, body[:300])
+        if cookies := reply.headers.get_all("set-cookie"):
+            self.headers["cookie"] = "; ".join(cookie.split(";")[0] for cookie in cookies)
+        return json.loads(body)
+
+
+def signed_in(name):
+    client = Client()
+    client.call("account/sign_in", email=f"{name}@example.com", password=PASSWORD)
+    return client
+
+
+def logged(pattern, position=0):
+    for _ in range(600):
+        found = re.findall(pattern, open("server.log").read())
+        if len(found) > position:
+            return found[position]
+        time.sleep(0.05)
+    raise AssertionError(f"the server never logged {pattern}")
+
+
+def invited(admin, number):
+    name = f"scholar{number}"
+    admin.call("people/invite", name=name, email=f"{name}@example.com", role="scholar")
+    code = logged(r"/reset#([\w.-]+)", number)
+    Client().call("reset/set_password", code=code, password=PASSWORD)
+    return signed_in(name)
+
+
+def study(admin, scholars, number):
+    word = {"glyph": chr(0x4E00 + number), "meaning": "義" * 60, "period": "middle_chinese"}
+    id = admin.call("characters/add", word=word, sources="源" * 1000)
+    for i, scholar in enumerate(scholars):
+        reading = {"initial": "ɕ" * 24, "final": str(max(i, 1)).ljust(24, "ŋ"), "tone": "平" * 24}
+        proposal = {"reading": reading, "evidence": "證" * 600}
+        scholar.call("readings/save", id=id, change={"now": proposal})
+    seen = {"ballots": admin.call("characters/one", id=id)["ballots"], "edition_count": 0}
+    admin.call("publishing/publish", id=id, seen=seen, choice="whole", reason="理" * 2000)
+
+
+def timed(client, export, **arguments):
+    start = time.monotonic()
+    result = client.call(export, **arguments)
+    print(f"{export}: {time.monotonic() - start:.2f} s")
+    return result
+
+
+def check():
+    logged("listening")
+    admin = signed_in("admin")
+    scholars = [invited(admin, number) for number in range(SCHOLARS)]
+    with ThreadPoolExecutor(8) as pool:
+        list(pool.map(lambda number: study(admin, scholars, number), range(CHARACTERS)))
+
+    listed = timed(admin, "overview/list")["characters"]
+    assert len(listed) == CHARACTERS
+    assert all(row["published"]["minority_readings"] == SCHOLARS - 2 for row in listed)
+    assert timed(admin, "handbook/leaf", page=2)["total"] == CHARACTERS
+    assert len(timed(admin, "handbook/sheet").splitlines()) == 1 + CHARACTERS * (1 + SCHOLARS)
+
+
+settings = dict(os.environ, SMTP="log", ADMIN_EMAIL="admin@example.com", ADMIN_PASSWORD=PASSWORD)
+with open("server.log", "w") as log:
+    server = subprocess.Popen([os.environ["PROGRAM"]], env=settings, stdout=log, stderr=log)
+    try:
+        check()
+    finally:
+        server.terminate()
+        server.wait()
