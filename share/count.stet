@@ -50,6 +50,8 @@ pub fn assembled(ballots: [Ballot]) -> Reading? {
 
 pub fn verdict(ballots: [Ballot]) -> Verdict {
   claim (result is :agreed) == (whole(ballots) is not none and whole(ballots) == assembled(ballots))
+  claim (result is :split)
+    == (whole(ballots) is some(one) and assembled(ballots) is some(other) and one != other)
 
   if ballots.is_empty() { return :no_readings }
   match (whole(ballots), assembled(ballots)) {

@@ -71,12 +71,15 @@ test "an edition is published once, whatever the network does" {
 test "the editor is told which of the scholars who can vote haven't" {
   play(() => {
     (group, admin) = (study(["k ang 平"]), signed_in("admin"))
-    _ = (joined("bo", :scholar), joined("cy", :scholar), joined("mei"))
+    (bo, _, _) = (joined("bo", :scholar), joined("cy", :scholar), joined("mei"))
     admin.send(Server.people.set_disabled(invited("left", :scholar).1, true))
     admin.send(Server.people.invite("new", "new@example.com", :scholar))
     tab = group.editors_tab()
     expect tab.is_visible("Still to hear from bo and cy.")
     tab.click("Publish an edition")
     expect tab.is_visible("There's no reading yet from bo and cy.")
+    enter(bo, group.id, "k ang 平")
+    wait(15s)
+    expect tab.is_visible("There's no reading yet from cy.")
   })
 }

@@ -92,3 +92,15 @@ test "the editor is offered no way to vote, or to remove a character that has a 
     expect not tab.is_visible("Your reading") and not tab.is_visible("Remove")
   })
 }
+
+test "a colleague's reading that arrives meanwhile doesn't disturb what's being typed" {
+  play(() => {
+    group = study([])
+    tab = joined("ann", :scholar).open_tab(group.address())
+    fill(tab, "k", "ang", "平")
+    enter(joined("bo", :scholar), group.id, "g ang 平")
+    wait(15s)
+    tab.click("Save my reading")
+    expect spellings(group.editor, group.id) == ["ann: k ang 平", "bo: g ang 平"]
+  })
+}
