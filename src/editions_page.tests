@@ -1,5 +1,5 @@
 // What a member reads once a character is published.
-import calls { Seen }
+import calls { Edit, Seen }
 import test_tabs { css }
 import server/scenarios
 import ./account { joined }
@@ -76,9 +76,24 @@ test "later changes are listed beside an edition, which is kept when another fol
     tab.reload()
     tab.click("Edition 1")
     expect tab.count(css(".since")) == 0
+    expect tab.texts(css("details tbody .piece")).join(" ") == paradox.join(" ")
     expect tab.texts(css(".decision > .outcome")) == [
       "k ang 平 Entered by 3 of 5 scholars",
       "g ang 平 Assembled: no scholar entered this reading",
     ]
+  })
+}
+
+test "the list and the handbook show the latest edition, which a change of name doesn't outdate" {
+  play(() => {
+    group = study(["k ang 平"])
+    group.publish(:whole, "")
+    enter(group.scholars[0], group.id, "g ang 平")
+    group.publish(:whole, "")
+    _ = group.scholars[0].send(Server.account.rename(Edit.of("ann", "Ann Lin")))
+    tab = joined("mei").open_tab("/")
+    expect tab.texts(css(".publication")) == ["g ang 平 Entered by 1 of 1 scholar"]
+    tab.click("Handbook")
+    expect tab.texts(css(".edition h3")) == ["Edition 2 · Both counts agree", "Minority note"]
   })
 }

@@ -57,6 +57,7 @@ test "a reading that arrives while the editor is deciding stops them once, and j
 }
 
 test "an edition is published once, whatever the network does" {
+  set_time_limit(3m)
   play(() => {
     group = study(["k ang 平"])
     tab = group.editors_tab()

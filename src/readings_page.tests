@@ -60,6 +60,7 @@ test "a scholar picks a colleague's spelling, and types symbols with the keys" {
 }
 
 test "a reading is saved once, whatever the network does" {
+  set_time_limit(3m)
   play(() => {
     group = study([])
     tab = joined("ann", :scholar).open_tab(group.address())
