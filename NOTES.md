@@ -7,6 +7,7 @@ The brief leaves these open. Each has the answer that the app gives today.
 2. **Does the editor vote?** No. An editor who could enter a reading could break a tie, or take the label off an assembled reading. A scholar who becomes an editor keeps their earlier readings, but can't change them.
 3. **Is there a quorum?** No. "Most supported" means more votes than any other, and needn't be a majority. The editor is shown who hasn't entered a reading, and decides when to publish.
 4. **Do members see work in progress?** Not until a character's first edition. From then on they see all of its readings, even later ones, so publishing early hides nobody.
+5. **Who watches the admin?** Nobody. An admin decides who is a scholar, so could invite a second account of their own. A group that minds should keep its admin and its editor apart.
 
 ## Rules that always hold
 | Who | Sees | Does |
@@ -28,7 +29,7 @@ The brief leaves these open. Each has the answer that the app gives today.
 **Readings**
 - Nobody but the scholar can enter, alter or remove their reading.
 - A reading is never moved to another word: a character's form, meaning and period don't change, and it can't be removed while it has a reading or an edition.
-- A member learns nothing about a character's readings until it's published.
+- A member sees none of a character's readings or counts until it's published.
 
 **Publishing**
 - Only an editor or an admin publishes, and never a reading that won neither count.
@@ -43,3 +44,6 @@ The brief leaves these open. Each has the answer that the app gives today.
 - A scholar's readings still count after their account is disabled or their role changes.
 - Scholars can go on changing their readings after an edition. The changes are listed beside it.
 - An edition that would only repeat the last one is refused.
+- An edition's label and counts are about the readings that it holds, even if a scholar enters the assembled reading later.
+- Spellings that look alike, such as `g` and `ɡ`, get a warning, and are still counted apart.
+- Nobody can take a name that someone else has. An edition keeps the names that people had when it was published.
