@@ -66,3 +66,8 @@ test "a reading with a majority wins both counts" (numbers: List<u8>, favorite: 
   ballots = drawn_ballots(numbers + List.filled(numbers.size + 1, favorite))
   expect verdict(ballots) is :agreed and whole(ballots) == ballots.last()?.reading
 }
+
+test "thousands of ballots are counted in time, even if the winner's come last" {
+  ballots = drawn_ballots(List.filled(2_000, u8(0)) + List.filled(2_001, u8(1)))
+  expect whole(ballots) == reading_of("1 0 0") and verdict(ballots) is :agreed
+}

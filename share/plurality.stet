@@ -17,16 +17,22 @@ pub fn winner<T: Equal + Copy + Owned>(votes: [T]) -> T? {
     every vote in votes { not wins(votes, vote) }
   }
 
-  for choice in votes {
-    count = votes_for(votes, choice)
-    if votes.all(other => other == choice or votes_for(votes, other) < count) { return choice }
-  }
-
-  none
+  choices = distinct(votes)
+  leader = try choices.max_by(choice => votes_for(votes, choice))
+  lead = votes_for(votes, leader)
+  is_alone = choices.all(other => other == leader or votes_for(votes, other) < lead)
+  if is_alone { leader } else { none }
 }
 
 // Each choice once, with the most supported first. Equals stay in the order that they came in.
 pub fn ranked<T: Equal + Copy + Owned>(votes: [T]) -> List<T> {
+  claim every vote in votes { result.has(vote) }
+  claim every choice in result { votes.has(choice) }
+
+  distinct(votes).sorted_by(choice => -Int(votes_for(votes, choice)))
+}
+
+fn distinct<T: Equal + Copy + Owned>(votes: [T]) -> List<T> {
   claim every vote in votes { result.has(vote) }
   claim every choice in result { votes.has(choice) }
 
@@ -35,6 +41,5 @@ pub fn ranked<T: Equal + Copy + Owned>(votes: [T]) -> List<T> {
     if not choices.has(vote) { choices.push(vote) }
   }
 
-  choices.sort_by(choice => -Int(votes_for(votes, choice)))
   choices
 }
