@@ -39,9 +39,10 @@ pub data Person {
 pub Person is fields.Fields
 
 export query list(staff: Staff) -> List<Person> {
-  database.members().list().items.map(member => Person {
+  // An invitation that's withdrawn between these two reads has no name, and is left out.
+  database.members().list().items.filter_map(member => Person {
     id: member.id,
-    name: account.name_of(database.state(), member.id),
+    name: try database.state().names.get(member.id),
     email: member.name,
     role: roles.with_rank(member.role),
     is_invited: member.invited,
