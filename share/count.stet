@@ -48,6 +48,13 @@ pub fn assembled(ballots: [Ballot]) -> Reading? {
   }
 }
 
+// The parts that have no winner.
+pub fn tied_slots(ballots: [Ballot]) -> List<Slot> {
+  claim every slot: Slot { result.has(slot) == (winner(parts(ballots, slot)) is none) }
+
+  Slot.all.filter(slot => winner(parts(ballots, slot)) is none)
+}
+
 pub fn verdict(ballots: [Ballot]) -> Verdict {
   claim (result is :agreed) == (whole(ballots) is not none and whole(ballots) == assembled(ballots))
   claim (result is :split)

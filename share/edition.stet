@@ -66,6 +66,46 @@ pub fn Edition.basis(self) -> Text {
   }
 }
 
+pub table Method | title: Str {
+  whole          | "Counted whole"
+  in_parts       | "Counted in parts"
+}
+
+// What a count that wasn't published gave. `found` is none if it was tied.
+pub data OtherCount { key method: Method, found: Reading? }
+
+// The screens and the download both list these beside the decision.
+pub fn Edition.other_counts(self) -> List<OtherCount> {
+  // Publishing one count never hides the other's tie, or its different answer.
+  spec differs = count.verdict(@ballots) is not :agreed
+  claim every other: OtherCount {
+    result.has(other)
+      == (differs and match other.method {
+        :whole => @choice is not :whole and other.found == count.whole(@ballots)
+        :in_parts => @choice is not :assembled and other.found == count.assembled(@ballots)
+      })
+  }
+
+  var others = List<OtherCount>()
+  if count.verdict(@ballots) is :agreed { return others }
+  if @choice is not :whole {
+    others.push(OtherCount { method: :whole, found: count.whole(@ballots) })
+  }
+
+  if @choice is not :assembled {
+    others.push(OtherCount { method: :in_parts, found: count.assembled(@ballots) })
+  }
+
+  others
+}
+
+// What's said in place of a reading, where this count is tied.
+pub fn Method.tie_notice(self, ballots: [Ballot]) -> Text {
+  if self is :whole { return "a tie, which stays unresolved" }
+  tied = count.tied_slots(ballots).map(slot => "the {slot.name}")
+  "a tie on {tied.join(" and ")}, which stays unresolved"
+}
+
 // The scholars who entered one reading.
 pub data Camp { reading: Reading, ballots: List<Ballot> }
 

@@ -31,3 +31,10 @@ test "each scholar is behind the published reading or is in the note, just once"
     expect noted.count(other => other == ballot) == if published == ballot.reading { 0 } else { 1 }
   }
 }
+
+test "a tie in the parts names each part that's tied" {
+  expect Method.in_parts.tie_notice(ballots_of(["k ang 平", "k eng 平"]))
+    == "a tie on the final, which stays unresolved"
+  expect Method.in_parts.tie_notice(ballots_of(["k ang 平", "g ang 上"]))
+    == "a tie on the initial and the tone, which stays unresolved"
+}

@@ -5,7 +5,8 @@ import server/scenarios
 import ./account { joined }
 import ./main { play }
 import ./readings
-import ./scenes { enter, paradox, proposal_of, study }
+import ./scenes { enter, paradox, proposal_of, study, tied_tone, tied_wholes }
+import ../share/edition { Choice }
 
 with scenarios, test_tabs
 
@@ -50,9 +51,28 @@ test "an unresolved edition has no reading, and lists everyone's" {
     expect tab.count(css(".decision .syllable")) == 0
     expect tab.texts(css(".other-count")) == [
       "Counted whole: a tie, which stays unresolved",
-      "Counted in parts: a tie, which stays unresolved",
+      "Counted in parts: a tie on the initial, which stays unresolved",
     ]
     expect tab.texts(css(".camp .syllable")) == ["k ang 平", "g ang 平"]
+  })
+}
+
+test "an edition that follows one count shows the other's tie, even once that's been broken" {
+  play(() => {
+    (entered, choice, tie) = each(
+      (tied_tone, Choice.whole, "Counted in parts: a tie on the tone, which stays unresolved"),
+      (tied_wholes, Choice.assembled, "Counted whole: a tie, which stays unresolved"),
+    )
+    group = study(entered)
+    group.publish(choice, "One count is clear.")
+    tab = joined("mei").open_tab(group.address())
+    expect tab.texts(css(".other-count")) == [tie]
+
+    enter(joined("fu", :scholar), group.id, entered[0])
+    for address in [group.address(), "/handbook"] {
+      tab.visit(address)
+      expect tab.texts(css(".other-count")) == [tie]
+    }
   })
 }
 

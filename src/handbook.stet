@@ -43,7 +43,7 @@ const headings: List<Text> = [
   "Reason or evidence",
 ]
 
-// CSV, with a row for each decision and then one for each scholar's reading.
+// CSV, with a row for each decision, each count that it passed over, and each scholar's reading.
 export query sheet(user: User, db: State) -> Text {
   var writer = csv.Writer.for_people(',', headings.map(_ => csv.ColumnFormat.words))
   writer.write_row(headings)
@@ -59,8 +59,14 @@ export query sheet(user: User, db: State) -> Text {
 
 fn rows(entry: Entry) -> List<List<Text>> {
   Edition { ballots, reading, reason, .. } = entry.edition
-  label = reading.map(published => count.supported(ballots, published).label()) else ""
-  var all: List<List<Text>> = [row("Published: {entry.edition.basis()}", reading, label, reason)]
+  var all: List<List<Text>> = [
+    result_row("Published: {entry.edition.basis()}", ballots, reading, reason),
+  ]
+  for other in entry.edition.other_counts() {
+    tie = if other.found is none { ": {other.method.tie_notice(ballots)}" } else { "" }
+    all.push(result_row("{other.method.title}{tie}", ballots, other.found, ""))
+  }
+
   for ballot in ballots.filter(it => reading == it.reading) {
     all.push(ballot_row("In support", ballot))
   }
@@ -74,6 +80,12 @@ fn rows(entry: Entry) -> List<List<Text>> {
   }
 
   all
+}
+
+// A count's result, which always comes with its label.
+fn result_row(standing: Str, ballots: [Ballot], found: Reading?, note: Str) -> List<Text> {
+  label = found.map(reading => count.supported(ballots, reading).label()) else ""
+  row(standing, found, label, note)
 }
 
 fn ballot_row(standing: Str, ballot: Ballot) -> List<Text> {

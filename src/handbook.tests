@@ -1,8 +1,12 @@
+import csv
 import test_tabs { css }
 import server/scenarios
+import ../share/edition { Choice }
 import ./account { joined }
 import ./main { play }
-import ./scenes { add_character, busy_group, enter, publish_as }
+import ./scenes {
+  add_character, busy_group, enter, paradox, publish_as, study, tied_tone, tied_wholes,
+}
 
 with scenarios, test_tabs
 
@@ -28,6 +32,7 @@ test "the download keeps the label and every scholar's reading" {
     tab.click("Download all")
     expect tab.downloads()[0].text().lines()[1..] == [
       "岡,ridge,Middle Chinese,1,Published: Assembled from the most supported parts,g,ang,平,Assembled: no scholar entered this reading,Each part has a majority.",
+      "岡,ridge,Middle Chinese,1,Counted whole,k,ang,平,Entered by 2 of 5 scholars,",
       "岡,ridge,Middle Chinese,1,Minority note,k,ang,平,ann,",
       "岡,ridge,Middle Chinese,1,Minority note,k,ang,平,bo,",
       "岡,ridge,Middle Chinese,1,Minority note,g,ang,上,cy,",
@@ -37,9 +42,35 @@ test "the download keeps the label and every scholar's reading" {
       "東,east,Middle Chinese,1,In support,t,ung,平,ann,",
       "東,east,Middle Chinese,1,Since this edition: entered,t,ung,平,bo,",
       "馬,horse,Middle Chinese,1,Published: Left as a tie,,,,,We need more evidence.",
+      `馬,horse,Middle Chinese,1,"Counted whole: a tie, which stays unresolved",,,,,`,
+      `馬,horse,Middle Chinese,1,"Counted in parts: a tie on the final, which stays unresolved",,,,,`,
       "馬,horse,Middle Chinese,1,Minority note,m,a,上,ann,莫下切",
       "馬,horse,Middle Chinese,1,Minority note,m,æ,上,bo,",
     ]
+  })
+}
+
+// The rows of a member's download, from the Standing column on, with | between the cells.
+fn downloaded_rows() -> List<Text> {
+  tab = joined("mei").open_tab("/handbook")
+  tab.click("Download all")
+  csv.rows(tab.downloads()[0].text(), ',')[1..].map(row => row[4..].join("|"))
+}
+
+test "the download has the count that wasn't published, with its tie or its label" {
+  play(() => {
+    (entered, choice, other_count) = each(
+      (tied_tone, Choice.whole, "Counted in parts: a tie on the tone, which stays unresolved|||||"),
+      (tied_wholes, Choice.assembled, "Counted whole: a tie, which stays unresolved|||||"),
+      (
+        paradox,
+        Choice.whole,
+        "Counted in parts|g|ang|平|Assembled: no scholar entered this reading|",
+      ),
+    )
+    study(entered).publish(choice, "One count is clear.")
+    sheet_rows = downloaded_rows()
+    expect sheet_rows[1] == other_count and sheet_rows.size == 2 + entered.size
   })
 }
 

@@ -51,6 +51,12 @@ pub data Study { editor: TestClient, id: Text, scholars: List<TestClient> }
 // The whole count gives "k ang 平", and the parts give "g ang 平", which is nobody's.
 pub const paradox: [Str] = ["k ang 平", "k ang 平", "g ang 上", "g eng 平", "g ong 去"]
 
+// The whole count gives "k ang 平", and the parts are tied on the tone.
+pub const tied_tone: [Str] = ["k ang 平", "k ang 平", "k eng 上", "g ang 上"]
+
+// The whole count is tied, and the parts give "k ang 平", which is nobody's.
+pub const tied_wholes: [Str] = ["k ang 上", "k eng 平", "g ang 平"]
+
 const scholar_names: [Str] = ["ann", "bo", "cy", "di", "eve", "fu", "gao"]
 
 // Has ann enter the first of these readings, bo the second, and so on.

@@ -2,7 +2,7 @@
 import locale
 import ../../share/changes { Change }
 import ../../share/count
-import ../../share/edition { Edition, minority_note }
+import ../../share/edition { Edition, OtherCount, minority_note }
 import ../../share/reading { Ballot, Reading }
 import ./syllable { Outcome, Syllable, Unresolved }
 
@@ -34,33 +34,17 @@ view Decision(edition: Edition) {
     <p class="muted signature">
       "Published by {edition.editor} on {locale.moment_date(edition.published_at)}"
     </p>
-    if count.verdict(edition.ballots) is not :agreed {
-      if edition.choice is not :whole {
-        <OtherCount
-          title="Counted whole"
-          ballots={edition.ballots}
-          found={count.whole(edition.ballots)}
-        />
-      }
-      if edition.choice is not :assembled {
-        <OtherCount
-          title="Counted in parts"
-          ballots={edition.ballots}
-          found={count.assembled(edition.ballots)}
-        />
-      }
-    }
+    for other in edition.other_counts() { <OtherResult other={other} ballots={edition.ballots}/> }
   </div>
 }
 
-// What a count that wasn't published gave.
-view OtherCount(title: Str, ballots: List<Ballot>, found: Reading?) {
+view OtherResult(other: OtherCount, ballots: List<Ballot>) {
   <p class="other-count">
-    <span class="eyebrow">"{title}: "</span>
-    if found is some(reading) {
+    <span class="eyebrow">"{other.method.title}: "</span>
+    if other.found is some(reading) {
       <Outcome supported={count.supported(ballots, reading)}/>
     } else {
-      "a tie, which stays unresolved"
+      "{other.method.tie_notice(ballots)}"
     }
   </p>
 }

@@ -43,7 +43,7 @@ view WholeCount(ballots: List<Ballot>) {
 }
 
 view PartsCount(ballots: List<Ballot>) {
-  live tied = Slot.all.filter(slot => winner(count.parts(ballots, slot)) is none)
+  live tied = count.tied_slots(ballots)
 
   <div class="card count by-parts">
     <h3 class="eyebrow">"Assembled from parts"</h3>
