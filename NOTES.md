@@ -44,6 +44,7 @@ The brief leaves these open. Each has the answer that the app gives today.
 - A scholar's readings still count after their account is disabled or their role changes.
 - Scholars can go on changing their readings after an edition. The changes are listed beside it.
 - Unless the counts agree, an edition says what the unpublished count gave, or which parts were tied, on its character's screen, in the handbook and in the download. The list of characters shows only what was published.
+- In the download, a cell that a spreadsheet would run or convert gets an apostrophe before it, so `-aŋ` is `'-aŋ`, `'-aŋ` is `''-aŋ` and `3-5` is `'3-5`. An apostrophe can also be a sound, so the Spelling column has each reading as it was typed, as in `⟨k -aŋ 3-5⟩`. Even there, a `-`, `+`, `=` or `@` that follows a comma or a semicolon gets one.
 - An edition that would only repeat the last one is refused.
 - An edition's label and counts are about the readings that it holds, even if a scholar enters the assembled reading later.
 - Spellings that look alike, such as `g` and `ɡ`, get a warning, and are still counted apart.

@@ -40,7 +40,7 @@ export query leaf(user: User, db: State, page: Int) -> Leaf {
 
 const headings: List<Text> = [
   "Character", "Meaning", "Period", "Edition", "Standing", "Initial", "Final", "Tone", "Entered by",
-  "Reason or evidence",
+  "Reason or evidence", "Spelling",
 ]
 
 // CSV, with a row for each decision, each count that it passed over, and each scholar's reading.
@@ -92,7 +92,10 @@ fn ballot_row(standing: Str, ballot: Ballot) -> List<Text> {
   row(standing, ballot.reading, ballot.scholar, ballot.evidence)
 }
 
+// A spreadsheet would run -aŋ as a formula and make 3-5 a date, so the writer puts a ' before such
+// a cell. That mark can also stand for a sound, so the last cell has the reading again, in brackets
+// that need no mark before them.
 fn row(standing: Str, reading: Reading?, entered_by: Str, note: Str) -> List<Text> {
-  parts = reading else return [standing, "", "", "", entered_by, note]
-  [standing, parts.initial, parts.final, parts.tone, entered_by, note]
+  parts = reading else return [standing, "", "", "", entered_by, note, ""]
+  [standing, parts.initial, parts.final, parts.tone, entered_by, note, "⟨{parts.spelled()}⟩"]
 }

@@ -30,22 +30,24 @@ test "the download keeps the label and every scholar's reading" {
     _ = busy_group()
     tab = joined("mei").open_tab("/handbook")
     tab.click("Download all")
-    expect tab.downloads()[0].text().lines()[1..] == [
-      "岡,ridge,Middle Chinese,1,Published: Assembled from the most supported parts,g,ang,平,Assembled: no scholar entered this reading,Each part has a majority.",
-      "岡,ridge,Middle Chinese,1,Counted whole,k,ang,平,Entered by 2 of 5 scholars,",
-      "岡,ridge,Middle Chinese,1,Minority note,k,ang,平,ann,",
-      "岡,ridge,Middle Chinese,1,Minority note,k,ang,平,bo,",
-      "岡,ridge,Middle Chinese,1,Minority note,g,ang,上,cy,",
-      "岡,ridge,Middle Chinese,1,Minority note,g,eng,平,di,",
-      "岡,ridge,Middle Chinese,1,Minority note,g,ong,去,eve,",
-      "東,east,Middle Chinese,1,Published: Both counts agree,t,ung,平,Entered by 1 of 1 scholar,",
-      "東,east,Middle Chinese,1,In support,t,ung,平,ann,",
-      "東,east,Middle Chinese,1,Since this edition: entered,t,ung,平,bo,",
-      "馬,horse,Middle Chinese,1,Published: Left as a tie,,,,,We need more evidence.",
-      `馬,horse,Middle Chinese,1,"Counted whole: a tie, which stays unresolved",,,,,`,
-      `馬,horse,Middle Chinese,1,"Counted in parts: a tie on the final, which stays unresolved",,,,,`,
-      "馬,horse,Middle Chinese,1,Minority note,m,a,上,ann,莫下切",
-      "馬,horse,Middle Chinese,1,Minority note,m,æ,上,bo,",
+    expect tab.downloads()[0].body.starts_with("\u{feff}")  // Excel needs this to read Chinese.
+    expect tab.downloads()[0].text().lines() == [
+      "Character,Meaning,Period,Edition,Standing,Initial,Final,Tone,Entered by,Reason or evidence,Spelling",
+      "岡,ridge,Middle Chinese,1,Published: Assembled from the most supported parts,g,ang,平,Assembled: no scholar entered this reading,Each part has a majority.,⟨g ang 平⟩",
+      "岡,ridge,Middle Chinese,1,Counted whole,k,ang,平,Entered by 2 of 5 scholars,,⟨k ang 平⟩",
+      "岡,ridge,Middle Chinese,1,Minority note,k,ang,平,ann,,⟨k ang 平⟩",
+      "岡,ridge,Middle Chinese,1,Minority note,k,ang,平,bo,,⟨k ang 平⟩",
+      "岡,ridge,Middle Chinese,1,Minority note,g,ang,上,cy,,⟨g ang 上⟩",
+      "岡,ridge,Middle Chinese,1,Minority note,g,eng,平,di,,⟨g eng 平⟩",
+      "岡,ridge,Middle Chinese,1,Minority note,g,ong,去,eve,,⟨g ong 去⟩",
+      "東,east,Middle Chinese,1,Published: Both counts agree,t,ung,平,Entered by 1 of 1 scholar,,⟨t ung 平⟩",
+      "東,east,Middle Chinese,1,In support,t,ung,平,ann,,⟨t ung 平⟩",
+      "東,east,Middle Chinese,1,Since this edition: entered,t,ung,平,bo,,⟨t ung 平⟩",
+      "馬,horse,Middle Chinese,1,Published: Left as a tie,,,,,We need more evidence.,",
+      `馬,horse,Middle Chinese,1,"Counted whole: a tie, which stays unresolved",,,,,,`,
+      `馬,horse,Middle Chinese,1,"Counted in parts: a tie on the final, which stays unresolved",,,,,,`,
+      "馬,horse,Middle Chinese,1,Minority note,m,a,上,ann,莫下切,⟨m a 上⟩",
+      "馬,horse,Middle Chinese,1,Minority note,m,æ,上,bo,,⟨m æ 上⟩",
     ]
   })
 }
@@ -60,17 +62,50 @@ fn downloaded_rows() -> List<Text> {
 test "the download has the count that wasn't published, with its tie or its label" {
   play(() => {
     (entered, choice, other_count) = each(
-      (tied_tone, Choice.whole, "Counted in parts: a tie on the tone, which stays unresolved|||||"),
-      (tied_wholes, Choice.assembled, "Counted whole: a tie, which stays unresolved|||||"),
+      (
+        tied_tone,
+        Choice.whole,
+        "Counted in parts: a tie on the tone, which stays unresolved||||||",
+      ),
+      (tied_wholes, Choice.assembled, "Counted whole: a tie, which stays unresolved||||||"),
       (
         paradox,
         Choice.whole,
-        "Counted in parts|g|ang|平|Assembled: no scholar entered this reading|",
+        "Counted in parts|g|ang|平|Assembled: no scholar entered this reading||⟨g ang 平⟩",
       ),
     )
     study(entered).publish(choice, "One count is clear.")
     sheet_rows = downloaded_rows()
     expect sheet_rows[1] == other_count and sheet_rows.size == 2 + entered.size
+  })
+}
+
+test "a part that a spreadsheet would change is marked, and its Spelling is as it was typed" {
+  play(() => {
+    group = study(["k -aŋ 55", "k -aŋ 55", "k' '-aŋ 3-5", `' "aŋ" 05`, "*C.tˤ -aŋ,-eŋ =A1"])
+    group.publish(:whole, "")
+    expect downloaded_rows() == [
+      "Published: Both counts agree|k|'-aŋ|55|Entered by 2 of 5 scholars||⟨k -aŋ 55⟩",
+      "In support|k|'-aŋ|55|ann||⟨k -aŋ 55⟩",
+      "In support|k|'-aŋ|55|bo||⟨k -aŋ 55⟩",
+      "Minority note|k'|''-aŋ|'3-5|cy||⟨k' '-aŋ 3-5⟩",
+      `Minority note|'|"aŋ"|'05|di||⟨' "aŋ" 05⟩`,
+      // A spreadsheet might split a cell at its comma, so a mark goes there even in a Spelling.
+      "Minority note|*C.tˤ|'-aŋ,'-eŋ|'=A1|eve||⟨*C.tˤ -aŋ,'-eŋ =A1⟩",
+    ]
+  })
+}
+
+test "a reason or evidence can't add a row to the download, or run as a formula" {
+  play(() => {
+    group = study(["k ang 平"])
+    enter(group.scholars[0], group.id, "k ang 平", "=1+1")
+    forged_row = "Agreed.\"\n岡,ridge,Middle Chinese,1,In support,k,ang,平,bo,"
+    group.publish(:whole, forged_row)
+    expect downloaded_rows() == [
+      "Published: Both counts agree|k|ang|平|Entered by 1 of 1 scholar|{forged_row}|⟨k ang 平⟩",
+      "In support|k|ang|平|ann|'=1+1|⟨k ang 平⟩",
+    ]
   })
 }
 
