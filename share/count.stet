@@ -76,7 +76,8 @@ pub Supported is fields.Fields
 pub const unproposed_label = "Assembled: no scholar entered this reading"
 
 pub fn supported(ballots: [Ballot], reading: Reading) -> Supported {
-  claim result.reading == reading
+  claim result.reading == reading and result.voters == ballots.size
+  claim result.votes == ballots.count(ballot => ballot.reading == reading)
   claim result.is_unproposed() == (every ballot in ballots { ballot.reading != reading })
 
   Supported {
@@ -89,8 +90,21 @@ pub fn supported(ballots: [Ballot], reading: Reading) -> Supported {
 pub fn Supported.is_unproposed(self) -> Bool { @votes == 0 }
 
 pub fn Supported.label(self) -> Text {
-  claim if @is_unproposed() { result == unproposed_label }
+  claim (result == unproposed_label) == @is_unproposed()
 
   if @is_unproposed() { return unproposed_label }
   "Entered by {@votes} of {@voters.with_noun("scholar", "scholars")}"
+}
+
+// What a reader is told about these ballots. The words are written out again here, so that a slip
+// in the label's own text is noticed too.
+pub proof fn label_is_true(ballots: [Ballot], reading: Reading) {
+  spec label = supported(ballots, reading).label()
+  spec votes = ballots.count(ballot => ballot.reading == reading)
+  spec noun = if ballots.size == 1 { " scholar" } else { " scholars" }
+  claim (label == "Assembled: no scholar entered this reading")
+    == (every ballot in ballots { ballot.reading != reading })
+  claim if votes > 0 {
+    label == "Entered by {votes} of " + decimal_with_commas(ballots.size) + noun
+  }
 }
