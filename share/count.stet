@@ -59,6 +59,9 @@ pub fn verdict(ballots: [Ballot]) -> Verdict {
   claim (result is :agreed) == (whole(ballots) is not none and whole(ballots) == assembled(ballots))
   claim (result is :split)
     == (whole(ballots) is some(one) and assembled(ballots) is some(other) and one != other)
+  claim (result is :no_readings) == ballots.is_empty()
+  claim (result is :tied)
+    == (not ballots.is_empty() and (whole(ballots) is none or assembled(ballots) is none))
 
   if ballots.is_empty() { return :no_readings }
   match (whole(ballots), assembled(ballots)) {

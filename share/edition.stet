@@ -41,7 +41,21 @@ pub fn refusal(ballots: [Ballot], choice: Choice) -> Str? {
   // Where the counts differ, the editor may publish either, and can't dodge the decision.
   claim if count.verdict(ballots) is :split { (result is none) == (choice is not :unresolved) }
 
+  // Any count's winner may be published, and "unresolved" takes a tie among actual readings.
+  spec whole = count.whole(ballots)
+  spec assembled = count.assembled(ballots)
+  claim (result is none) == match choice {
+    :whole => whole is not none
+    :assembled => assembled is not none and assembled != whole
+    :unresolved => not ballots.is_empty() and (whole is none or assembled is none)
+  }
+
   refusals(count.verdict(ballots), choice, has_winner: chosen_reading(ballots, choice) is not none)
+}
+
+// The editor is never left with readings and no way to publish, or able to publish with none.
+pub proof fn readings_can_always_be_published(ballots: [Ballot]) {
+  claim ballots.is_empty() == (every choice in Choice.all { refusal(ballots, choice) is not none })
 }
 
 table refusals(verdict: count.Verdict, choice: Choice, has_winner: Bool) -> Str? {
@@ -58,6 +72,10 @@ pub fn needs_reason(ballots: [Ballot]) -> Bool { count.verdict(ballots) is not :
 pub fn Edition.has_reason(self) -> Bool { visible.says_something(@reason) }
 
 pub fn Edition.basis(self) -> Text {
+  // A reader is never told that the counts agree if they differ or are tied.
+  claim (result == "Both counts agree")
+    == (@choice is :whole and count.verdict(@ballots) is :agreed)
+
   match @choice {
     :whole if count.verdict(@ballots) is :agreed => "Both counts agree"
     :whole => "The most supported whole reading"

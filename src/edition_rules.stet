@@ -4,6 +4,7 @@ import ../share/count
 import ../share/edition { Edition }
 
 pub fn follows_a_count(edition: Edition) -> Bool {
+  if edition.ballots.is_empty() { return false }  // No winner, but no tie either.
   (whole, assembled) = (count.whole(edition.ballots), count.assembled(edition.ballots))
   match edition.choice {
     :whole => whole is not none and edition.reading == whole

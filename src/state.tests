@@ -31,8 +31,12 @@ fn fair_edition() -> SavedEdition {
   SavedEdition { edition, editor_id: "ed" }
 }
 
-// Returns whether the rules let this user make this edit.
 fn is_allowed(user_id: Str, role: Role, make_edit: fn(edit State)) -> Bool {
+  rule_broken_by(user_id, role, make_edit) is none
+}
+
+// Returns the name of the first rule that stops this user from making this edit.
+fn rule_broken_by(user_id: Str, role: Role, make_edit: fn(edit State)) -> Text? {
   var before = State {}
   before.characters.insert("east", east)
   before.characters.insert("unread", east)
@@ -43,7 +47,7 @@ fn is_allowed(user_id: Str, role: Role, make_edit: fn(edit State)) -> Bool {
   var after = copy before, tx = saved_state.fake_tx(user_id, Moment.epoch(), role.rank)
   make_edit(edit after)
   saved_state.run_rules(before, after, edit tx)
-  tx.broken_rule is none  // It's an Error, whose text() is the rule's message, or else its name.
+  tx.broken_rule.map(broken => "{broken.text()}")
 }
 
 test "only an admin can set someone else's name" {
@@ -96,33 +100,44 @@ test "an edition is never changed or removed" {
   expect not is_allowed("ed", :admin, db => db.editions.remove(("east", 1)))
 }
 
-fn may_publish(role: Role = :editor, tamper: fn(edit Edition)) -> Bool {
+// A bad edition can break several rules, so each test names the one that has to stop it.
+fn objection(role: Role = :editor, tamper: fn(edit Edition)) -> Text? {
   var next = fair_edition()
   next.edition.number = 2
   tamper(edit next.edition)
-  is_allowed("ed", role, db => db.editions.put(("east", 2), next))
+  rule_broken_by("ed", role, db => db.editions.put(("east", 2), next))
 }
 
 test "only an editor publishes" {
-  for role in Role.all {
-    expect may_publish(role, _ => {}) == (role is :editor | :admin)
-  }
+  expect objection(role: each(Role.editor, Role.admin), _ => {}) is none
+  expect objection(role: each(Role.member, Role.scholar), _ => {}) == "only an editor publishes"
 }
 
 test "an edition holds every reading as it stood" {
-  expect not may_publish(edition => edition.ballots.clear())
-  expect not may_publish(edition => { edition.ballots[1].reading.final = "ang" })
-  expect not may_publish(edition => { edition.ballots[1].evidence = "A guess." })
-  expect not may_publish(edition => { edition.ballots[1].scholar = "Someone" })
+  rule = "an edition holds every reading as it stood"
+  expect objection(edition => edition.ballots.clear()) == rule
+  expect objection(edition => { edition.ballots[1].reading.final = "ang" }) == rule
+  expect objection(edition => { edition.ballots[1].evidence = "A guess." }) == rule
+  expect objection(edition => { edition.ballots[1].scholar = "Someone" }) == rule
 }
 
 test "an edition follows one of the counts" {
-  expect not may_publish(edition => {
+  broken = objection(edition => {
     edition.choice = each(:whole, :assembled, :unresolved)
     edition.reading = reading_of("t ung 平")
   })
+
+  expect broken == "an edition follows one of the counts"
+}
+
+test "a character with no readings can't be published, even as unresolved" {
+  var empty = fair_edition()
+  empty.edition.ballots.clear()
+  expect rule_broken_by("ed", :editor, db => db.editions.put(("unread", 1), empty))
+    == "an edition follows one of the counts"
 }
 
 test "unless the counts agree, there's a reason" {
-  expect not may_publish(edition => { edition.reason = " " })
+  expect objection(edition => { edition.reason = " " })
+    == "unless the counts agree, there's a reason"
 }
