@@ -24,7 +24,17 @@ table refusal(action: Action, role: Role) -> Str? {
 }
 
 // Queries send the page this answer, so that it offers only what `permit` would allow.
-pub fn may(rank: Int, action: Action) -> Bool { refusal(action, roles.with_rank(rank)) is none }
+pub fn may(rank: Int, action: Action) -> Bool {
+  claim result == match action {
+    :keep_characters | :publish => is_editor(rank)
+    :vote => rank == Role.scholar.rank
+    :see_unpublished => rank == Role.scholar.rank or is_editor(rank)
+  }
+
+  refusal(action, roles.with_rank(rank)) is none
+}
+
+spec fn is_editor(rank: Int) -> Bool { rank == Role.editor.rank or rank == Role.admin.rank }
 
 pub fn permit(rank: Int, action: Action) {
   if refusal(action, roles.with_rank(rank)) is some(reason) { fail calls.forbidden(reason) }
@@ -42,6 +52,8 @@ pub fn character(db: State, _user: User, id: Str) -> Character {
 // Returns none if the user may not see this character's readings yet.
 pub fn ballots(db: State, user: User, id: Str) -> List<Ballot>? {
   claim if user.role == Role.member.rank { (result is none) == (db.editions.count_under(id) == 0) }
+  claim if user.role == Role.scholar.rank or is_editor(user.role) { result is not none }
+  claim if result is some(all) { all == ballot_box.open(db.proposals, db.names, id) }
 
   is_published = db.editions.count_under(id) > 0
   if not is_published and not may(user.role, :see_unpublished) { return none }

@@ -6,7 +6,7 @@ import ./state { Names, Proposals, SavedProposal }
 // Every reading of this character, with its scholar's name.
 pub fn open(proposals: Proposals, names: Names, character_id: Str) -> List<Ballot> {
   // An edition and the rule that checks it both use this, so only these claims would notice if it
-  // lost a reading or made one up.
+  // lost a reading, made one up or credited one to the wrong person.
   claim every scholar_id: Text {
     if proposals.row((character_id, scholar_id)) is some(stored) {
       any ballot in result {
@@ -19,6 +19,7 @@ pub fn open(proposals: Proposals, names: Names, character_id: Str) -> List<Ballo
     proposals.row((character_id, ballot.scholar_id)) is some(stored) and is_copy_of(ballot, stored)
   }
 
+  claim every ballot in result { names.row(ballot.scholar_id) == ballot.scholar }
   claim result.size == proposals.count_under(character_id)
 
   proposals.all().under(character_id).to_list().map((((_, scholar_id), stored)) => {
