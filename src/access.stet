@@ -71,6 +71,7 @@ pub fn editions(db: State, _user: User, id: Str) -> List<Edition> {
   db.editions.all().under(id).reversed().map(row => row.value().edition)
 }
 
+// `State.invariants` keeps the numbers running from 1, so their count is the latest.
 pub fn latest_edition(db: State, _user: User, id: Str) -> Edition? {
   db.editions.get((id, db.editions.count_under(id)))?.edition
 }

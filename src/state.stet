@@ -110,6 +110,14 @@ pub State is saved_state.Stored {
     kept_signed = tx.keeps_rule("only an editor publishes", is_signed)
     proved require kept_signed
 
+    is_credited = editions.all_changes(before.editions, (_, _, now) => {
+      saved = now else return true
+      names.get(tx.user_id) == saved.edition.editor and saved.edition.published_at == tx.now
+    })
+
+    kept_credited = tx.keeps_rule("an edition says who published it, and when", is_credited)
+    proved require kept_credited
+
     is_complete = editions.all_changes(before.editions, (key, _, now) => {
       saved = now else return true
       saved.edition.ballots == ballot_box.open(proposals, names, key.0)
@@ -130,5 +138,25 @@ pub State is saved_state.Stored {
       editions.all_new_values(before.editions, saved => saved.edition, edition_rules.is_explained)
     kept_explained = tx.keeps_rule("unless the counts agree, there's a reason", is_explained)
     proved require kept_explained
+  }
+
+  // These run after every change too, and on all the rows that another build has saved.
+  fn invariants(before: State, after: State, edit checks: saved_state.Checks) {
+    editions = after.editions
+
+    matches_key = editions.all_changes(before.editions, (key, _, now) => {
+      now is none or now?.edition.number == key.1
+    })
+
+    kept_number = checks.keeps_rule("an edition is saved under its own number", matches_key)
+    proved require kept_number
+
+    // Keys are distinct, so numbers that all lie between 1 and their count leave no gap.
+    has_no_gap = editions.all_changes(before.editions, (key, _, now) => {
+      now is not none and 1 <= key.1 <= editions.count_under(key.0)
+    })
+
+    kept_in_order = checks.keeps_rule("editions are numbered from 1, with no gap", has_no_gap)
+    proved require kept_in_order
   }
 }

@@ -42,7 +42,7 @@ fn rule_broken_by(user_id: Str, role: Role, make_edit: fn(edit State)) -> Text? 
   before.characters.insert("unread", east)
   before.proposals.insert(("east", "ann"), proposal_by("ann", "t ung 平"))
   before.proposals.insert(("east", "bo"), proposal_by("bo", "t ong 平"))
-  for name in ["ann", "bo"] { before.names.insert(name, name) }
+  for name in ["ann", "bo", "ed"] { before.names.insert(name, name) }
   before.editions.insert(("east", 1), fair_edition())
   var after = copy before, tx = saved_state.fake_tx(user_id, Moment.epoch(), role.rank)
   make_edit(edit after)
@@ -140,4 +140,27 @@ test "a character with no readings can't be published, even as unresolved" {
 test "unless the counts agree, there's a reason" {
   expect objection(edition => { edition.reason = " " })
     == "unless the counts agree, there's a reason"
+}
+
+test "an edition says who published it, and when" {
+  rule = "an edition says who published it, and when"
+  expect objection(edition => { edition.editor = "ann" }) == rule
+  expect objection(edition => { edition.published_at = Moment.epoch() + 1h }) == rule
+
+  var anns = fair_edition()
+  (anns.editor_id, anns.edition.editor, anns.edition.number) = ("ann", "ann", 2)
+  expect rule_broken_by("ed", :editor, db => db.editions.put(("east", 2), anns))
+    == "only an editor publishes"
+}
+
+test "an edition is saved under its own number" {
+  expect objection(edition => { edition.number = each(1, 3) })
+    == "an edition is saved under its own number"
+}
+
+test "editions are numbered from 1, with no gap" {
+  var next = fair_edition()
+  next.edition.number = each(-1, 0, 3)
+  expect rule_broken_by("ed", :editor, db => db.editions.put(("east", next.edition.number), next))
+    == "editions are numbered from 1, with no gap"
 }
