@@ -2,11 +2,14 @@
 // are the saved ones, so there's no way to leave one out.
 import calls { Seen }
 import server/backend { Tx, User }
+import ../share/count
 import ../share/edition
 import ../share/edition { Choice, Edition, Reason }
 import ../share/reading { Ballot }
+import ../share/visible { says_something }
 import ./access
 import ./account
+import ./ballot_box
 import ./state { SavedEdition, State }
 
 // What the editor's decision rests on.
@@ -21,6 +24,35 @@ export mutation publish(
   choice: Choice,
   reason: Reason,
 ) {
+  spec earlier = (old db).editions.count_under(id)
+  spec entered = ballot_box.open((old db).proposals, (old db).names, id)
+  spec has_seen_all = seen.value.ballots == entered and seen.value.edition_count == earlier
+
+  // Nobody publishes on readings or editions that changed after they last saw them.
+  claim if succeeds { has_seen_all } else { identical(db, old db) }
+
+  // The one edition that's added has what the editor saw, chose and wrote.
+  claim if succeeds {
+    db.editions.differs_only_at((old db).editions, (id, earlier + 1))
+      and db.editions.row((id, earlier + 1)) is some(saved)
+      and saved.edition.ballots == seen.value.ballots
+      and saved.edition.choice == choice
+      and saved.edition.reason == reason
+  }
+
+  // Every fair edition is accepted, and no other.
+  spec is_repeat = (old db).editions.row((id, earlier))?.edition is some(last)
+    and last.ballots == entered
+    and last.choice == choice
+    and last.reason == reason
+  claim succeeds
+    == (access.may((old tx).role, :publish)
+      and (old db).characters.row(id) is not none
+      and has_seen_all
+      and edition.refusal(entered, choice) is none
+      and (count.verdict(entered) is :agreed or says_something(reason))
+      and not is_repeat)
+
   access.permit(tx.role, :publish)
   _ = access.character(db, user, id)
   ballots = access.ballots(db, user, id) else panic("an editor sees every reading")
