@@ -16,6 +16,16 @@ export mutation save(
   id: Text,
   change: Edit<Proposal?>,
 ) -> Proposal? {
+  // What's saved is what the scholar typed, under the character that they named.
+  claim if succeeds {
+    result is some(typed)
+      and result == change.over(access.own_proposal(old db, user, id))
+      and db.proposals.row((id, tx.user_id))
+        == Private(tx.user_id, SavedProposal { reading: typed.reading, evidence: typed.evidence })
+  }
+
+  claim db.proposals.differs_only_at((old db).proposals, (id, tx.user_id))
+
   access.permit(tx.role, :vote)
   _ = access.character(db, user, id)
   proposal =
@@ -26,6 +36,12 @@ export mutation save(
 }
 
 export mutation withdraw(user: User, edit db: State, edit tx: Tx, id: Text, seen: Seen<Proposal>) {
+  claim if succeeds and user.id == tx.user_id and user.role == tx.role {
+    db.proposals.row((id, user.id)) is none
+  }
+
+  claim db.proposals.differs_only_at((old db).proposals, (id, tx.user_id))
+
   access.permit(tx.role, :vote)
   proposal = access.own_proposal(db, user, id) else return
   seen.check_unchanged(proposal)

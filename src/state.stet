@@ -142,7 +142,12 @@ pub State is saved_state.Stored {
 
   // These run after every change too, and on all the rows that another build has saved.
   fn invariants(before: State, after: State, edit checks: saved_state.Checks) {
-    editions = after.editions
+    State { characters, proposals, editions, .. } = after
+
+    has_character =
+      proposals.all_changes(before.proposals, (key, _, now) => now is none or characters.has(key.0))
+    kept_character = checks.keeps_rule("a reading is of a listed character", has_character)
+    proved require kept_character
 
     matches_key = editions.all_changes(before.editions, (key, _, now) => {
       now is none or now?.edition.number == key.1

@@ -164,3 +164,9 @@ test "editions are numbered from 1, with no gap" {
   expect rule_broken_by("ed", :editor, db => db.editions.put(("east", next.edition.number), next))
     == "editions are numbered from 1, with no gap"
 }
+
+test "a reading is of a listed character" {
+  stray = proposal_by("ann", "t ung 平")
+  expect rule_broken_by("ann", :scholar, db => db.proposals.put(("west", "ann"), stray))
+    == "a reading is of a listed character"
+}
