@@ -48,4 +48,5 @@ The brief leaves these open. Each has the answer that the app gives today.
 - An edition that would only repeat the last one is refused.
 - An edition's label and counts are about the readings that it holds, even if a scholar enters the assembled reading later.
 - Spellings that look alike, such as `g` and `ɡ`, get a warning, and are still counted apart.
-- Nobody can take a name that someone else has. An edition keeps the names that people had when it was published.
+- Nobody can take a name that someone else has, even in another case, with other spacing or with invisible characters. Letters that only look alike, such as `g` and `ɡ`, still make different names. An admin whom the settings add is called Admin, or else Admin 2 and so on.
+- An edition keeps the names that people had when it was published.

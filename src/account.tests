@@ -62,3 +62,24 @@ test "someone can change their name, but not to another person's" with scenarios
     expect ann.send(Server.account.me()).name == "林安"
   })
 }
+
+test "an invisible character or another kind of space doesn't make a name different"
+    with scenarios {
+  play(() => {
+    (ann, bo, admin) = (joined("ann"), joined("bo"), signed_in("admin"))
+    _ = ann.send(Server.account.rename(Edit.of("ann", "Ann Lin")))
+    for double in [
+      "Ann Lin\u{200b}",
+      "A\u{200b}nn Lin",
+      "Ann  Lin",
+      "Ann\u{a0}Lin",
+      "Ann Lin\u{2800}",
+    ] {
+      name = UserName.of(double) else panic("it's a name")
+      expect bo.send(Server.account.rename(Edit.of("bo", name))) fails e
+        and e.message.contains("has that name")
+      expect admin.send(Server.people.invite(name, "cy@example.com", :scholar)) fails e
+        and e.message.contains("has that name")
+    }
+  })
+}

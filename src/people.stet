@@ -22,8 +22,20 @@ pub fn add_first_admin() {
     "ADMIN_PASSWORD",
     database,
     Role.admin.rank,
-    (draft, admin) => { draft.state.names.insert(admin.id, "Admin") },
+    (draft, admin) => {
+      draft.state.names.insert(admin.id, free_admin_name(draft.state, admin.id))
+    },
   )
+}
+
+fn free_admin_name(db: State, admin_id: Str) -> UserName {
+  var name = "Admin", number = 1
+  while account.is_taken(db, admin_id, name) {
+    number += 1
+    name = "Admin {number}"
+  }
+
+  UserName.of(name) else panic("it's short, and isn't blank")
 }
 
 pub data Person {
