@@ -49,6 +49,24 @@ test "a member can't tell that an unpublished character has a reading" with scen
   })
 }
 
+test "a member can't tell what an unpublished reading is, with another character published"
+    with scenarios {
+  set_time_limit(5m)
+  two_worlds.run(play, worlds => {
+    (admin, ann, mei) = (signed_in("admin"), joined("ann", :scholar), joined("mei"))
+    (published_id, id) = (add_character(admin, "東", "east"), add_character(admin))
+    enter(ann, published_id, "t ung 平")
+    publish_as(admin, published_id, :whole, "")
+    _ = worlds.secretly_either(
+      owner: ann,
+      outsiders: [mei, anonymous()],
+      () => ann.post_call(Server.readings.save(id, Edit.of(none, some(proposal_of("t ung 平"))))),
+      () => ann.post_call(Server.readings.save(id, Edit.of(none, some(proposal_of("k ang 上"))))),
+    )
+    try_to_add([mei, anonymous()])
+  })
+}
+
 // two_worlds can't make up a Chinese character, so its scenes make this call for it.
 fn try_to_add(outsiders: [TestClient]) {
   for outsider in outsiders {

@@ -21,6 +21,7 @@ pub fn open(proposals: Proposals, names: Names, character_id: Str) -> List<Ballo
 
   claim every ballot in result { names.row(ballot.scholar_id) == ballot.scholar }
   claim result.size == proposals.count_under(character_id)
+  claim result.strictly_sorted((a, b) => a.scholar_id < b.scholar_id)
 
   proposals.all().under(character_id).to_list().map((((_, scholar_id), stored)) => {
     proposal = stored.read(private_rows.read_as(stored.owner)) else panic("that's its owner")
@@ -29,7 +30,7 @@ pub fn open(proposals: Proposals, names: Names, character_id: Str) -> List<Ballo
   })
 }
 
-spec fn is_copy_of(ballot: Ballot, stored: Private<SavedProposal>) -> Bool {
+pub spec fn is_copy_of(ballot: Ballot, stored: Private<SavedProposal>) -> Bool {
   stored
     == Private(stored.owner, SavedProposal { reading: ballot.reading, evidence: ballot.evidence })
 }

@@ -1,0 +1,111 @@
+// Proves that a member isn't given the readings of an unpublished character. Nothing calls this.
+// src/access.tests tests the same of every export, including any that's added later.
+import server/backend { User }
+import server/private_rows { Private }
+import ../share/reading { Ballot }
+import ../share/roles { Role }
+import ./access
+import ./ballot_box { is_copy_of }
+import ./characters
+import ./state { Names, Proposals, SavedProposal, State }
+
+type Reply<T, E> = sent(T) | refused(E)
+
+fn reply<T, E>(ask: fn() -> T fails E) -> Reply<T, E> {
+  :sent(ask() catch refusal { return :refused(refusal) })
+}
+
+// Entering, changing or withdrawing a reading of an unpublished character makes no difference to
+// the ballots or the screen that a member gets, for that character or any other.
+pub fn unpublished_reading_changes_nothing(
+  edit db: State,
+  user: User,
+  asked_id: Str,
+  unpublished_id: Str,
+  scholar_id: Str,
+  secret: Private<SavedProposal>?,
+) -> ProofOnly<Bool> fails nothing {
+  claim result
+
+  if user.role != Role.member.rank or db.editions.count_under(unpublished_id) > 0 {
+    return proof_only(true)
+  }
+
+  spec proposals_before = db.proposals
+  ballots_before = access.ballots(db, user, asked_id)
+  screen_before = reply(() => characters.one(user, db, asked_id))
+  if secret is some(proposal) {
+    db.proposals.put((unpublished_id, scholar_id), proposal)
+  } else {
+    db.proposals.remove((unpublished_id, scholar_id))
+  }
+
+  ballots_after = access.ballots(db, user, asked_id)
+  screen_after = reply(() => characters.one(user, db, asked_id))
+
+  if ballots_before is some(first) and ballots_after is some(second) {
+    proof same_rows_same_ballots(first, second, proposals_before, db.proposals, db.names, asked_id)
+  }
+
+  prove identical(ballots_before, ballots_after)
+  proof_only(identical(ballots_before, ballots_after) and identical(screen_before, screen_after))
+}
+
+// What `ballot_box.open` claims of its result.
+spec fn are_the_ballots(
+  ballots: [Ballot],
+  proposals: Proposals,
+  names: Names,
+  character_id: Str,
+) -> Bool {
+  none_lost = every scholar_id: Text {
+    if proposals.row((character_id, scholar_id)) is some(stored) {
+      any ballot in ballots {
+        ballot.scholar_id == scholar_id and is_copy_of(ballot, stored)
+      }
+    }
+  }
+
+  none_made_up = every ballot in ballots {
+    proposals.row((character_id, ballot.scholar_id)) is some(stored) and is_copy_of(ballot, stored)
+  }
+
+  all_credited = every ballot in ballots { names.row(ballot.scholar_id) == ballot.scholar }
+  none_lost
+    and none_made_up
+    and all_credited
+    and ballots.strictly_sorted((a, b) => a.scholar_id < b.scholar_id)
+}
+
+// One character's ballots don't depend on any other's readings.
+proof fn same_rows_same_ballots(
+  first: [Ballot],
+  second: [Ballot],
+  one: Proposals,
+  other: Proposals,
+  names: Names,
+  id: Str,
+) {
+  require are_the_ballots(first, one, names, id), are_the_ballots(second, other, names, id)
+  require every scholar_id: Text {
+    identical(one.row((id, scholar_id)), other.row((id, scholar_id)))
+  }
+
+  claim identical(first, second)
+
+  prove every a in first {
+    every b in second { a.scholar_id != b.scholar_id or identical(a, b) }
+  }
+
+  prove every a in first { other.row((id, a.scholar_id)) is not none }
+  prove every a in first {
+    any b in second { a.scholar_id == b.scholar_id }
+  }
+
+  prove every b in second { one.row((id, b.scholar_id)) is not none }
+  prove every b in second {
+    any a in first { a.scholar_id == b.scholar_id }
+  }
+
+  same_members_sorted(first, second, (a, b) => a.scholar_id < b.scholar_id)
+}
