@@ -1,0 +1,145 @@
+// Runs generated steps on the server and on a plain model of NOTES.md, and compares what a member
+// is then sent. The model has its own counting, and mustn't use any from share/.
+import calls { Seen }
+import csv
+import server/scenarios { TestClient }
+import ../share/edition { Choice }
+import ./account { joined }
+import ./handbook
+import ./main { play }
+import ./publishing
+import ./readings
+import ./scenes { docket, enter, paradox, proposal_of, study, tied_tone, tied_wholes }
+
+const scholar_names: [Str] = ["ann", "bo", "cy", "di", "eve"]
+const on_offer: [Str] = ["k ang 平", "g ang 平", "k eng 上", "g ang 上"]
+
+type Opening = split | tone_tied | wholes_tied
+type Scholar = Int where 0 <= it < 3
+type Offer = Int where 0 <= it < 4
+
+type Step =
+  | enter(Scholar, Offer)
+  | withdraw(Scholar)
+  | publish(Choice)
+  | publish_unexplained(Choice)
+  | publish_without_looking(Choice)
+
+type Steps = List<Step> where it.size <= 10
+
+// Each scholar's reading, in the order of `scholar_names`, or "" if they have none.
+type Entered = List<Text>
+
+data PlainEdition { entered: Entered, choice: Choice, reason: Text }
+data Model { entered: Entered, editions: List<PlainEdition> = [] }
+
+fn sole_leader(votes: [Text]) -> Text? {
+  for vote in votes {
+    support = votes.count(it => it == vote)
+    if votes.all(rival => rival == vote or votes.count(it => it == rival) < support) { return vote }
+  }
+
+  none
+}
+
+fn result_of(entered: Entered, choice: Choice) -> Text? {
+  votes = entered.filter(spelled => spelled != "")
+  if choice is :unresolved { return none }
+  if choice is :whole { return sole_leader(votes) }
+  var parts = List<Text>()
+  for i in 0..3 {
+    parts.push(try sole_leader(votes.map(vote => Text(vote.split(' ').list()[i]))))
+  }
+
+  parts.join(" ")
+}
+
+// Returns whether it's accepted. `seen` is how things stood when the editor last looked.
+fn Model.publish(edit self, seen: Model, choice: Choice, reason: Str) -> Bool {
+  (whole, assembled) = (result_of(@entered, :whole), result_of(@entered, :assembled))
+  agreed = whole is not none and whole == assembled
+  is_on_offer = match choice {
+    :whole => whole is not none
+    :assembled => assembled is not none and not agreed
+    :unresolved => @entered.any(spelled => spelled != "") and (whole is none or assembled is none)
+  }
+
+  next = PlainEdition { entered: @entered, choice, reason }
+  if seen != self or not is_on_offer or (reason == "" and not agreed) { return false }
+  if @editions.last() == next { return false }
+  @editions.push(next)
+  true
+}
+
+// The latest edition's decision, and where each of its scholars stands.
+fn Model.handbook_rows(self) -> List<Text> {
+  latest = @editions.last() else return []
+  published = result_of(latest.entered, latest.choice)
+  var rows: List<Text> = ["{@editions.size} Published {published else ""}: {latest.reason}"]
+  for i, spelled in latest.entered {
+    if spelled == "" { continue }
+    standing = if published == spelled { "In support" } else { "Minority note" }
+    rows.push("{standing} {spelled}: {scholar_names[i]}")
+  }
+
+  rows.sorted()
+}
+
+fn handbook_rows(member: TestClient) -> List<Text> {
+  var rows = List<Text>()
+  for row in csv.rows(member.send(Server.handbook.sheet()), ',') {
+    [_, _, _, number, standing, initial, final, tone, scholar, reason, _] =
+      row else panic("a row has 11 cells")
+    spelled = "{initial} {final} {tone}"
+    if standing.starts_with("Published") {
+      rows.push("{number} Published {spelled.trim()}: {reason}")
+    }
+
+    if standing is "In support" | "Minority note" { rows.push("{standing} {spelled}: {scholar}") }
+  }
+
+  rows.sorted()
+}
+
+test "the server agrees with a plain model" (opening: Opening, steps: Steps) with scenarios {
+  set_time_limit(5m)
+  play(() => {
+    first_readings = match opening {
+      :split => paradox
+      :tone_tied => tied_tone
+      :wholes_tied => tied_wholes
+    }
+
+    (group, mei) = (study(first_readings), joined("mei"))
+    var model = Model { entered: first_readings.map(spelled => Text(spelled)) }
+    var model_seen = copy model, seen = docket(group.editor, group.id)
+    for step in steps {
+      match step {
+        :enter(who, offer) => {
+          enter(group.scholars[who], group.id, on_offer[offer])
+          model.entered[who] = on_offer[offer]
+        }
+        :withdraw(who) => if model.entered[who] != "" {
+          own = Seen.of(proposal_of(model.entered[who]))
+          group.scholars[who].send(Server.readings.withdraw(group.id, own))
+          model.entered[who] = ""
+        }
+        :publish(choice) | :publish_unexplained(choice) | :publish_without_looking(choice) => {
+          if step is not :publish_without_looking(_) {
+            (model_seen, seen) = (copy model, docket(group.editor, group.id))
+          }
+
+          reason = if step is :publish_unexplained(_) { "" } else { "The fanqie decides it." }
+          reply = group.editor.post_call(
+            Server.publishing.publish(group.id, Seen.of(seen), choice, reason)
+          )
+          expect reply.status() < 500
+          is_accepted = model.publish(model_seen, choice, reason)
+          expect (reply.status() == 200) == is_accepted
+        }
+      }
+
+      expect handbook_rows(mei) == model.handbook_rows()
+    }
+  })
+}
