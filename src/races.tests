@@ -47,6 +47,26 @@ test "of two editors who publish different readings at once, just one succeeds" 
   })
 }
 
+test "an edition that races a change of reading has what the editor saw, or is refused" {
+  set_time_limit(2m)
+  play(() => {
+    group = study(["k ang 平"])
+    seen = docket(group.editor, group.id)
+    change = Edit.of(some(proposal_of("k ang 平")), some(proposal_of("g ang 平")))
+    replies = simulate(only: [], () => tasks.map_index(2, i => match i {
+      0 => group.scholars[0].post_call(Server.readings.save(group.id, change))
+      else => group.editor.post_call(Server.publishing.publish(group.id, Seen.of(seen), :whole, ""))
+    }))
+
+    expect spellings(group.editor, group.id) == ["ann: g ang 平"]
+    if replies[1].status() == 200 {
+      expect group.editions().map(edition => edition.ballots) == [seen.ballots]
+    } else {
+      expect replies[1].contains("changed_elsewhere") and group.editions().is_empty()
+    }
+  })
+}
+
 test "a first reading and its character's removal can't both succeed" {
   set_time_limit(2m)
   play(() => {
