@@ -47,7 +47,6 @@ pub fn unpublished_reading_changes_nothing(
     proof same_rows_same_ballots(first, second, proposals_before, db.proposals, db.names, asked_id)
   }
 
-  prove identical(ballots_before, ballots_after)
   proof_only(identical(ballots_before, ballots_after) and identical(screen_before, screen_after))
 }
 
@@ -95,16 +94,6 @@ proof fn same_rows_same_ballots(
 
   prove every a in first {
     every b in second { a.scholar_id != b.scholar_id or identical(a, b) }
-  }
-
-  prove every a in first { other.row((id, a.scholar_id)) is not none }
-  prove every a in first {
-    any b in second { a.scholar_id == b.scholar_id }
-  }
-
-  prove every b in second { one.row((id, b.scholar_id)) is not none }
-  prove every b in second {
-    any a in first { a.scholar_id == b.scholar_id }
   }
 
   same_members_sorted(first, second, (a, b) => a.scholar_id < b.scholar_id)
