@@ -35,6 +35,7 @@ The brief leaves these open. Each has the answer that the app gives today.
 - Only an editor or an admin publishes, and never a reading that won neither count.
 - Unless the two counts agree, an edition gives a reason.
 - An edition holds every reading as it stood, with its scholar's name and evidence. Each one that isn't the published reading is in the minority note.
+- A character's editions are numbered from 1, with no gap. Each has at least one scholar's reading, and says who published it and when.
 - Nobody publishes on readings that changed after they last saw them.
 - An edition is never changed or removed. A correction is a new edition.
 

@@ -13,23 +13,41 @@ That needs Node 22.15 or later. Sign in at http://127.0.0.1:8081, add a characte
 The page is in English, and uses the device's own fonts for Chinese and the IPA.
 
 ## What's proved
-`stet prove` shows these for every input and every mutation. It takes Stet's store and sign-in on trust.
+`stet prove` shows these for every input and every mutation. It takes Stet's store and sign-in on trust, and says nothing of a call that panics, which saves nothing. No proof covers what a screen draws or the download writes.
 
+**Counting**
 - A whole reading or a part wins exactly when it has more votes than any other, so a tie has no winner.
-- A result is given the "no scholar entered this reading" label whenever none did. That each screen draws the label is only tested.
-- Only a scholar can enter, alter or remove their reading. A character's form, meaning and period never change, and it isn't removed while it has a reading or an edition.
-- Only an editor or an admin publishes, and never a reading that won neither count.
+- A result's label says "no scholar entered this reading" exactly when none did. Otherwise it says "Entered by 2 of 5 scholars", with the true numbers. That each screen labels a result from the right readings is only tested.
+
+**Readings**
+- Only its own scholar can enter, alter or remove a reading, and it's saved as it was sent, under a listed character. That a fair reading is accepted, and one from an outdated screen refused, is only tested.
+- Only an editor or an admin keeps the list of characters. A character's form, meaning and period never change, and it isn't removed while it has a reading or an edition.
+- An unpublished character's readings make no difference to the readings that a member is given for any character, or to the reply of `characters.one`, which a character's screen is drawn from. Other queries can open saved readings only through the same function. They could still count them, and it's only tested that the list, the handbook, the scholars still awaited and the mutations' refusals give nothing away. Nothing covers timing.
+
+**Publishing**
+- Only an editor or an admin publishes, and never a reading that won neither count. An unresolved edition takes a tie, and none is published with no readings.
 - An edition has a reason unless the counts agree. What counts as a blank reason is only tested.
-- An edition holds every reading that was saved at the time, with its evidence, and no others. It's never changed or removed.
-- The minority note has every scholar who didn't enter the published reading, under the reading that they did enter. That the screens and the download show all of the note is only tested.
-- A query can open scholars' saved readings only through one function, which gives a member none until the character is published.
+- The `publish` mutation is refused, and changes nothing, unless the readings and the number of editions that it's sent are the saved ones. That the page sends what the editor saw is only tested.
+- It accepts every edition of a listed character that keeps these rules and doesn't repeat the last, and saves the editor's choice and reason.
+- An edition holds every reading that was saved at the time, with its evidence and its own scholar's name, and no others. It says who published it and when, and it's never changed or removed.
+- An edition is saved under its own number, which is between 1 and the character's count of editions, so there's no gap. That the latest is the one shown is only tested.
+- The minority note has every scholar who didn't enter the published reading, under the reading that they did enter. Its order, and that nobody is in it twice, are only tested.
+- An edition says "Both counts agree" only if they do. Otherwise it comes with each unpublished count's result or tie. The words for a tie are only tested.
+- Each of today's readings is in an edition or among the changes since it, and so is each withdrawal. Whether a change is called entered, changed or revised is only tested.
+
+## What's checked as it runs
+The rules in src/state.stet are also checked on every change. One of them isn't proved: that only an admin sets someone else's name. The proofs are about this build's changes. Data that another build saved is checked at the start, but only for its editions' numbers, and that each reading's character is listed.
 
 ## What's only tested
-`stet test --scripts` covers the rest: what the screens and the download show, that a fair reading or edition is accepted and saved as it was typed, which text may be a part, the changes since an edition, lookalike spellings, accounts, and that no reply tells a member about an unpublished reading. It also tries screens that are out of date, lost replies, people acting at once, crashes, and 400 characters with 15 scholars on the built server.
+`stet test --scripts` covers the rest:
+- What the screens, paper and the download show, including the label, the minority note, a tie, and parts such as `-aŋ` that a spreadsheet would change. Paper is Chromium's print styles, without page breaks, and no test opens a real spreadsheet.
+- Which text may be a part, lookalike spellings, accounts, and that no two people share a name.
+- That the server agrees with a plain model, over generated readings, withdrawals and editions.
+- Screens that are out of date, lost replies, people acting at once, crashes, and 400 characters with 15 scholars on the built server.
 
 ## Finding your way
 - share/ has the counting (count.stet) and what may be published (edition.stet). The server and the page both use it.
-- src/ is the server. state.stet has the saved data and its rules, and access.stet says who may do what. The tests of the page are here too.
+- src/ is the server. state.stet has the saved data and its rules, access.stet says who may do what, and privacy.stet proves what's hidden from members. The tests of the page are here too.
 - site/ is the page, which starts in site/src/app.stet.
 
 The page uses Stet's look, data tables, pagination, tabs, dialogs, menus, toasts, combobox and icons. It leaves out diff_view, since a part is one exact value and not a text to compare by lines; tooltips, since a label has to show on a phone and on paper; and shortcuts, since no screen has more than a few actions. The vote bars are written by hand, as Stet has no part for charts.
