@@ -1,11 +1,16 @@
 import unicode
 
 // The page has its own short table, so that it needn't download Unicode's.
-test "every character that Unicode calls a space or ignorable is invisible" {
+test "every space, control, format character, ignorable and placeholder is invisible" {
+  var missed = List<Text>()
   for code in 0..0xf0000 {
     char = Char.of(code) else continue
-    if unicode.is_default_ignorable(char) or unicode.trim("{char}").is_empty() {
-      expect is_invisible(char)
-    }
+    is_undrawn = unicode.is_default_ignorable(char)
+      or unicode.trim("{char}").is_empty()
+      or unicode.category(char) is :control | :format
+      or char == '\u{fffc}'
+    if is_undrawn and not is_invisible(char) { missed.push(code.hex(4)) }
   }
+
+  expect missed == []
 }
