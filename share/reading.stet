@@ -1,9 +1,9 @@
 // A reconstructed syllable, and a scholar's vote for one.
 import fields
-import ./visible { is_invisible }
+import ./visible { is_ignorable }
 
 // Parts are saved as they're typed and compared as exact text. A space or an invisible character
-// would split a vote with nothing to show why, so those are refused.
+// would split a vote with nothing to show why, so those are refused, here or by `readings.save`.
 pub type Part = Text
   where is_part(it), "Enter 1 to 24 characters, with no spaces. Write ∅ if there's none."
 
@@ -38,7 +38,7 @@ pub fn Reading.part(self, slot: Slot) -> Part {
 pub fn Reading.spelled(self) -> Text { "{@initial} {@final} {@tone}" }
 
 fn is_part(text: Str) -> Bool {
-  1 <= text.char_count() <= 24 and not text.chars.list().any(is_invisible)
+  1 <= text.char_count() <= 24 and not text.chars.list().any(is_ignorable)
 }
 
 expect is_part(each("k", "tɕʰ", "C.tˤ", "∅", "平", "a\u{308}", "ŋ".repeat(24)))

@@ -1,7 +1,11 @@
 // Spaces and invisible characters. `is_blank` knows only ASCII's, and a Chinese keyboard types a
 // full-width space.
 
-pub table is_invisible(char: Char) -> Bool {
+pub fn is_invisible(char: Char) -> Bool { is_ignorable(char) or is_markup(char) }
+
+// Saved types' `where`s use this, so adding to it would make old rows unreadable. Add to
+// `is_markup` instead, which is refused only as it's entered.
+pub table is_ignorable(char: Char) -> Bool {
   // Controls and spaces.
   '\u{0}'..='\u{20}' or '\u{7f}'..='\u{a0}' or '\u{1680}' or '\u{2800}' or '\u{3000}' => true
   // Typographers' spaces, joiners, and marks of direction.
@@ -14,6 +18,17 @@ pub table is_invisible(char: Char) -> Bool {
   '\u{180b}'..='\u{180f}' or '\u{fe00}'..='\u{fe0f}' or '\u{e0000}'..='\u{e0fff}' => true
   else => false
 }
+
+table is_markup(char: Char) -> Bool {
+  // What's left of ruby text and pictures that were copied from a document.
+  '\u{fff9}'..='\u{fffc}' => true
+  // The rest of Unicode's format characters.
+  '\u{600}'..='\u{605}' or '\u{6dd}' or '\u{70f}' or '\u{890}'..='\u{891}' or '\u{8e2}' => true
+  '\u{110bd}' or '\u{110cd}' or '\u{13430}'..='\u{1343f}' => true
+  else                    => false
+}
+
+pub fn is_all_ignorable(text: Str) -> Bool { text.chars.list().all(is_ignorable) }
 
 pub fn says_something(text: Str) -> Bool { not text.chars.list().all(is_invisible) }
 

@@ -1,7 +1,7 @@
 // What the group is asked to reconstruct. One character can write several words, as 樂 writes both
 // "music" and "joy", and each of those sounded different from one period to the next.
 import fields
-import ./visible { says_something }
+import ./visible { is_all_ignorable }
 
 pub table Period | label: Str {
   middle_chinese | "Middle Chinese"
@@ -12,7 +12,7 @@ pub table Period | label: Str {
 pub type Glyph = Text where is_one_character(it), "Enter one Chinese character."
 
 pub type Meaning = Text
-  where says_something(it) and it.char_count() <= 60, "Give its meaning in up to 60 characters."
+  where not is_all_ignorable(it) and it.char_count() <= 60, "Give its meaning in up to 60 characters."
 
 pub type Sources = Text where it.char_count() <= 1_000, "Keep the sources to 1,000 characters."
 

@@ -4,7 +4,7 @@ import unicode
 import server/backend { Password, Session, Tx, User }
 import ../share/roles
 import ../share/roles { Role }
-import ../share/visible { is_invisible }
+import ../share/visible { is_invisible, says_something }
 import ./state { database, State }
 
 pub type UserName = state.UserName
@@ -17,6 +17,7 @@ pub fn name_of(db: State, user_id: Str) -> UserName {
 
 // Readings and editions are credited by name, so two people can't share one.
 pub fn set_name(edit db: State, user_id: Str, name: UserName) {
+  if not says_something(name) { fail calls.invalid("Enter a name.") }
   if is_taken(db, user_id, name) {
     fail calls.invalid("Someone else in the group has that name.")
   }

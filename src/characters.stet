@@ -4,6 +4,7 @@ import unicode
 import server/backend { Tx, User }
 import ../share/edition { Edition }
 import ../share/reading { Ballot, Proposal }
+import ../share/visible { says_something }
 import ../share/word { Sources, Word }
 import ./access
 import ./lookalikes
@@ -47,6 +48,7 @@ export query one(user: User, db: State, id: Text) -> Dossier {
 // Returns the new character's id.
 export mutation add(edit db: State, edit tx: Tx, word: Word, sources: Sources) -> Text {
   access.permit(tx.role, :keep_characters)
+  if not says_something(word.meaning) { fail calls.invalid("Give its meaning.") }
   if db.characters.all().values().any(other => is_same_word(other.word, word)) {
     fail calls.invalid("That character is already listed with this meaning and period.")
   }

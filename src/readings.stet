@@ -2,7 +2,8 @@
 import calls { Edit, Seen }
 import server/backend { Tx, User }
 import server/private_rows { Private }
-import ../share/reading { Proposal }
+import ../share/reading { Proposal, Reading, Slot }
+import ../share/visible { is_invisible }
 import ./access
 import ./account
 import ./state { database, SavedProposal, State }
@@ -30,9 +31,15 @@ export mutation save(
   _ = access.character(db, user, id)
   proposal =
     change.over(access.own_proposal(db, user, id)) else fail calls.invalid("Enter all three parts.")
+  check_visible(proposal.reading)
   saved = SavedProposal { reading: proposal.reading, evidence: proposal.evidence }
   db.proposals.put((id, tx.user_id), Private(tx.user_id, saved))
   proposal
+}
+
+fn check_visible(reading: Reading) {
+  slot = Slot.all.first_where(it => reading.part(it).chars.list().any(is_invisible)) else return
+  fail calls.invalid("The {slot.name} has an invisible character. Clear it, and type it again.")
 }
 
 export mutation withdraw(user: User, edit db: State, edit tx: Tx, id: Text, seen: Seen<Proposal>) {

@@ -7,14 +7,14 @@ import server/store
 import ../share/edition { Edition }
 import ../share/reading { Evidence, Reading }
 import ../share/roles { Role }
-import ../share/visible { says_something }
+import ../share/visible { is_all_ignorable }
 import ../share/word { Sources, Word }
 import ./ballot_box
 import ./edition_rules
 
 // A form shows the message that follows each `where`.
 pub type UserName = Text
-  where says_something(it) and it.char_count() <= 100, "Enter a name of up to 100 characters."
+  where not is_all_ignorable(it) and it.char_count() <= 100, "Enter a name of up to 100 characters."
 
 pub data Character { word: Word, sources: Sources }
 
