@@ -66,6 +66,15 @@ test "spellings that look alike are pointed out, and still counted apart" {
   })
 }
 
+test "a phone's curly apostrophe is pointed out beside a straight one" {
+  play(() => {
+    tab = study(["k' ang 平", "k’ ang 平"]).editors_tab()
+    expect tab.texts(css(".alert")) == [
+      "The initials “k'” (ann) and “k’” (bo) look alike, but are different text, so they're counted apart.",
+    ]
+  })
+}
+
 test "a visitor who follows a link sees a made-up vote, and not the group's" {
   play(() => {
     tab = test_tabs.open_tab(study(["ts ung 平"]).address())
