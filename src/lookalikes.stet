@@ -1,9 +1,9 @@
 // Finds parts that may be one sound spelled two ways. They're still counted apart, and this only
 // lets the scholars notice.
-import unicode
 import ../share/count
 import ../share/plurality { ranked }
 import ../share/reading { Ballot, Slot }
+import ./look { look_of }
 
 pub data Lookalikes { slot: Slot, spellings: List<Text> }
 
@@ -18,16 +18,3 @@ pub fn find(ballots: [Ballot]) -> List<Lookalikes> {
     alike.map(spellings => Lookalikes { slot, spellings })
   })
 }
-
-// Unicode knows about case, raised letters and accents, but not about the IPA's doubles.
-fn look_of(part: Str) -> Text {
-  unicode.lower(unicode.nfkc(part))
-    .replace("ɡ", "g")
-    .replace("ǝ", "ə")
-    .replace("ː", ":")
-    .replace("∅", "ø")
-}
-
-expect look_of("kh") == look_of(each("Kh", "kʰ", "ｋｈ"))
-expect look_of("gä") == look_of(each("ɡä", "ga\u{308}"))
-expect look_of("a") != look_of(each("ɑ", "ä"))
