@@ -83,3 +83,12 @@ test "an invisible character or another kind of space doesn't make a name differ
     }
   })
 }
+
+test "nobody can take a name that's drawn as a colleague's, or that garbles the text after it"
+    with scenarios {
+  play(() => {
+    (_, bo) = (joined("ann"), joined("bo"))
+    name: UserName = each("\u{202e}nna", "an\u{200a}n", "\u{430}nn", "bo\u{202e}")
+    expect bo.send(Server.account.rename(Edit.of("bo", name))) fails e and e.kind is :invalid
+  })
+}
