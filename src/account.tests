@@ -92,3 +92,25 @@ test "nobody can take a name that's drawn as a colleague's, or that garbles the 
     expect bo.send(Server.account.rename(Edit.of("bo", name))) fails e and e.kind is :invalid
   })
 }
+
+// Whether bo can have this name, in a group with Ann.
+fn is_accepted(text: Str) -> Bool {
+  var db = State {}
+  db.names.insert("ann", "Ann")
+  set_name(edit db, "bo", UserName.of(text) else panic("it's a name")) catch _ { return false }
+  db.names.get("bo") == text
+}
+
+test "a name's only invisible characters are plain spaces, and those that shape its letters" {
+  var wrong = List<Text>()
+  for code in 0..0xf0000 {
+    char = Char.of(code) else continue
+    if not is_invisible(char) { continue }
+    is_space = code is 0x20 | 0xa0 | 0x3000
+    shapes_letters = code is 0x200c | 0x200d | 0xfe00..=0xfe0f | 0xe0100..=0xe01ef
+    if is_accepted("An{char}n") != is_space { wrong.push(code.hex(4)) }
+    if is_accepted("葛{char}安") != (is_space or shapes_letters) { wrong.push(code.hex(4)) }
+  }
+
+  expect wrong.first() is none
+}
