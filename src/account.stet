@@ -1,10 +1,10 @@
 // Signing in, and a user's own account. Nobody joins by themselves: an admin invites them.
 import calls { Edit }
-import unicode
 import server/backend { Password, Session, Tx, User }
 import ../share/roles
 import ../share/roles { Role }
 import ../share/visible { is_invisible, says_something }
+import ./look { look_of }
 import ./state { database, State }
 
 pub type UserName = state.UserName
@@ -22,35 +22,26 @@ pub fn set_name(edit db: State, user_id: Str, name: UserName) {
     fail calls.invalid("Someone else in the group has that name.")
   }
 
+  if not name.chars.list().all(suits_a_name) {
+    fail calls.invalid("That name has an invisible character. Clear it, and type it again.")
+  }
+
   db.names.put(user_id, name)
 }
 
 // Whether anyone but this user has the name.
 pub fn is_taken(db: State, user_id: Str, name: Str) -> Bool {
-  wanted = name_key(name)
-  db.names.all().to_list().any(((id, other)) => id != user_id and name_key(other) == wanted)
+  wanted = look_of(name)
+  db.names.all().to_list().any(((id, other)) => id != user_id and look_of(other) == wanted)
 }
 
-// A reader can't see an invisible character, or tell one kind of space from another.
-fn name_key(name: Str) -> Text {
-  var shown = ""
-  for char in name.chars {
-    if not is_invisible(char) {
-      shown.push_char(char)
-    } else if leaves_a_gap(char) {
-      shown.push(' ')
-    }
-  }
-
-  unicode.name_key(shown.words().list().join(" "))
+// Real names have plain spaces, joiners and variation selectors. Other invisible characters can
+// reverse the text around them, or leave a gap that's too thin to see.
+fn suits_a_name(char: Char) -> Bool {
+  not is_invisible(char)
+    or char is ' ' | '\u{a0}' | '\u{3000}' | '\u{200c}' | '\u{200d}'
+    or char is '\u{fe00}'..='\u{fe0f}' | '\u{e0100}'..='\u{e01ef}'
 }
-
-// Unicode's spaces, the blank of Braille, and Hangul's fillers.
-fn leaves_a_gap(char: Char) -> Bool {
-  unicode.trim("{char}").is_empty() or char is '\u{2800}' | '\u{3164}' | '\u{ffa0}'
-}
-
-expect name_key("Li Nan") != name_key("Lin An")
 
 export query me(user: User, db: State) -> Me {
   Me { id: user.id, name: name_of(db, user.id), role: roles.with_rank(user.role) }

@@ -1,12 +1,29 @@
 // What a text looks like, to find those that a reader could take for each other.
 import unicode
+import ../share/visible { is_invisible }
 
-// Only compare the result, and don't show it.
+// The result is only for comparing. A reader can't see an invisible character, or tell one kind of
+// space from another.
 pub fn look_of(text: Str) -> Text {
-  var look = ""
-  for char in unicode.lower(unicode.nfkd(text)).chars { look.push_char(usual_form(char)) }
+  var shown = "", look = ""
+  for char in text.chars {
+    if not is_invisible(char) {
+      shown.push_char(char)
+    } else if leaves_a_gap(char) {
+      shown.push(' ')
+    }
+  }
 
-  look
+  for char in unicode.nfd(unicode.name_key(unicode.nfkd(shown))).chars {
+    look.push_char(usual_form(char))
+  }
+
+  look.words().list().join(" ")
+}
+
+// Unicode's spaces, the blank of Braille, and Hangul's fillers.
+fn leaves_a_gap(char: Char) -> Bool {
+  unicode.trim("{char}").is_empty() or char is '\u{2800}' | '\u{3164}' | '\u{ffa0}'
 }
 
 // Unicode knows about case, raised letters and accents, but not about these doubles.
@@ -44,3 +61,4 @@ table usual_form(char: Char) -> Char {
 expect look_of("kh") == look_of(each("Kh", "kʰ", "ｋｈ"))
 expect look_of("gä") == look_of(each("ɡä", "ga\u{308}"))
 expect look_of("a") != look_of(each("ɑ", "ä"))
+expect look_of("Li Nan") != look_of("Lin An")
