@@ -52,6 +52,14 @@ test "a character can be listed again only with another meaning or period" {
   })
 }
 
+test "a character that's pasted in its compatibility form isn't listed twice" {
+  play(() => {
+    editor = joined("ed", :editor)
+    _ = add_character(editor, "樂", "joy")
+    expect add_character(editor, "\u{f914}", "joy") fails e and e.message.contains("already listed")
+  })
+}
+
 test "only an editor is offered the list's upkeep, or can do it" with test_tabs {
   play(() => {
     id = add_character(joined("ed", :editor))
