@@ -1,5 +1,7 @@
 import test_tabs { css }
+import unicode
 import server/scenarios { anonymous }
+import ../share/visible { is_invisible }
 import ./account { joined }
 import ./main { play }
 import ./overview
@@ -58,6 +60,28 @@ test "a character that's pasted in its compatibility form isn't listed twice" {
     _ = add_character(editor, "樂", "joy")
     expect add_character(editor, "\u{f914}", "joy") fails e and e.message.contains("already listed")
   })
+}
+
+test "no other code point, selector, space or invisible character makes another word" {
+  word = word_of("樂", "to enjoy")
+  for code in 0..0xf0000 {
+    char = Char.of(code) else continue
+    if code is 0xf900..=0xfaff | 0x2f800..=0x2fa1d {
+      expect is_same_word(word_of("{char}"), word_of(unicode.nfc("{char}")))
+    }
+
+    if code is 0xfe00..=0xfe0f | 0xe0100..=0xe01ef {
+      expect is_same_word(word, word_of("樂{char}", "to enjoy"))
+    }
+
+    if is_invisible(char) {
+      expect is_same_word(word, word_of("樂", "to {char}enjoy{char}"))
+    }
+
+    if code is 0x4e00..=0x9fff {
+      expect is_same_word(word, word_of("{char}", "to enjoy")) == (char == '樂')
+    }
+  }
 }
 
 test "only an editor is offered the list's upkeep, or can do it" with test_tabs {
