@@ -1,12 +1,12 @@
 // The characters that the group is studying, which the editor chooses.
 import calls { Edit }
-import unicode
 import server/backend { Tx, User }
 import ../share/edition { Edition }
 import ../share/reading { Ballot, Proposal }
 import ../share/visible { says_something }
 import ../share/word { Sources, Word }
 import ./access
+import ./look { look_of }
 import ./lookalikes
 import ./lookalikes { Lookalikes }
 import ./state { Character, State }
@@ -58,10 +58,11 @@ export mutation add(edit db: State, edit tx: Tx, word: Word, sources: Sources) -
   id
 }
 
+// Two rows that look the same would divide the scholars' readings between them.
 fn is_same_word(a: Word, b: Word) -> Bool {
-  a.glyph == b.glyph
-    and a.period == b.period
-    and unicode.name_key(a.meaning) == unicode.name_key(b.meaning)
+  a.period == b.period
+    and look_of(a.glyph) == look_of(b.glyph)
+    and look_of(a.meaning) == look_of(b.meaning)
 }
 
 export mutation set_sources(
