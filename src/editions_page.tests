@@ -43,6 +43,17 @@ test "an assembled reading that was passed over is labeled too" {
   })
 }
 
+test "an edition shows a supporter's evidence, even once they've withdrawn" {
+  play(() => {
+    group = study(["k ang 平"])
+    enter(group.scholars[0], group.id, "k ang 平", "古郎切")
+    group.publish(:whole, "")
+    own = Seen.of(proposal_of("k ang 平", "古郎切"))
+    group.scholars[0].send(Server.readings.withdraw(group.id, own))
+    expect joined("mei").open_tab(group.address()).is_visible("古郎切")
+  })
+}
+
 test "an unresolved edition has no reading, and lists everyone's" {
   play(() => {
     group = study(["k ang 平", "g ang 平"])
