@@ -1,6 +1,7 @@
 // What's left of a page on paper. These run in Chromium, with the print styles on.
 import test_tabs { css }
 import server/scenarios
+import ../share/edition { Choice }
 import ./account { joined }
 import ./main { play }
 import ./scenes { enter, paradox, study, tied_tone }
@@ -35,5 +36,29 @@ test "on paper, an edition that follows one count shows the other's tie" {
     expect tab.texts(css(".other-count"))
       == ["Counted in parts: a tie on the tone, which stays unresolved"]
     expect tab.texts(css(".camp .syllable, .camp b")) == ["k eng 上", "cy", "g ang 上", "di"]
+  })
+}
+
+test "whatever is published, each scholar's evidence is beside their name, once" {
+  set_time_limit(3m)
+  play(() => {
+    (entered, choice) =
+      each((paradox, Choice.whole), (paradox, Choice.assembled), (tied_tone, Choice.unresolved))
+    group = study(entered)
+    var credited = List<Text>()
+    for i, scholar in group.scholars {
+      enter(scholar, group.id, entered[i], "Source {i}")
+      credited.push("{scholar.send(Server.account.me()).name} Source {i}")
+    }
+
+    group.publish(choice, "The fanqie decides it.")
+    tab = joined("mei").open_tab("/")
+    for address in [group.address(), "/handbook"] {
+      tab.visit(address)
+      for is_on_paper in [true, false] {
+        tab.set_printing(is_on_paper)
+        expect tab.texts(css(".edition li")).sorted() == credited
+      }
+    }
   })
 }
