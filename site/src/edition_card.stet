@@ -4,6 +4,7 @@ import ../../share/changes { Change }
 import ../../share/count
 import ../../share/edition { Edition, OtherCount, minority_note }
 import ../../share/reading { Ballot, Reading }
+import ../../share/visible { says_something }
 import ./syllable { Outcome, Syllable, Unresolved }
 
 // `since` has what the scholars have done since this edition.
@@ -19,6 +20,7 @@ pub view EditionCard(edition: Edition, since: List<Change> = []) {
 
 view Decision(edition: Edition) {
   live supporters = edition.ballots.filter(ballot => edition.reading == ballot.reading)
+  live argued = @supporters.filter(ballot => says_something(ballot.evidence))
 
   <div class="decision">
     <h3 class="eyebrow">"Edition {edition.number} · {edition.basis()}"</h3>
@@ -30,6 +32,7 @@ view Decision(edition: Edition) {
     if not @supporters.is_empty() {
       <p class="supporters">{locale.list(@supporters.map(ballot => ballot.scholar))}</p>
     }
+    if not @argued.is_empty() { <Scholars ballots={@argued}/> }
     if edition.has_reason() { <blockquote class="prose">{edition.reason}</blockquote> }
     <p class="muted signature">
       "Published by {edition.editor} on {locale.moment_date(edition.published_at)}"
@@ -60,14 +63,18 @@ pub view MinorityNote(ballots: List<Ballot>, published: Reading?) {
     for i, camp in @camps key i {
       <div class="camp">
         <Syllable reading={camp.reading}/>
-        <ul>
-          for ballot in camp.ballots {
-            <li><b>{ballot.scholar}</b><Evidence ballot={ballot}/></li>
-          }
-        </ul>
+        <Scholars ballots={camp.ballots}/>
       </div>
     }
   </div>
+}
+
+view Scholars(ballots: List<Ballot>) {
+  <ul>
+    for ballot in ballots {
+      <li><b>{ballot.scholar}</b><Evidence ballot={ballot}/></li>
+    }
+  </ul>
 }
 
 view Since(changes: List<Change>) {
@@ -87,7 +94,7 @@ view Since(changes: List<Change>) {
 }
 
 view Evidence(ballot: Ballot) {
-  if not ballot.evidence.is_blank() {
+  if says_something(ballot.evidence) {
     " "<span class="evidence prose muted">{ballot.evidence}</span>
   }
 }
