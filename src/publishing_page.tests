@@ -56,6 +56,25 @@ test "a reading that arrives while the editor is deciding stops them once, and j
   })
 }
 
+test "a change that comes before the editor opens the dialog stops them too" {
+  play(() => {
+    group = study(["k ang 平", "k ang 平"])
+    tab = group.editors_tab()
+    enter(group.scholars[0], group.id, "k ang 平", "I now doubt this.")
+    wait(each(0s, 15s))
+    tab.click("Publish an edition")
+    tab.click("Publish")
+    expect group.editions().is_empty() and tab.has_text(css("body"), "changed since")
+    tab.click("Publish")
+
+    // Their own edition doesn't count as such a change.
+    tab.click("Publish an edition")
+    tab.type("A comment, if you like", "Ann has doubts.")
+    tab.click("Publish")
+    expect group.editions().size == 2
+  })
+}
+
 test "an edition is published once, whatever the network does" {
   set_time_limit(3m)
   play(() => {
