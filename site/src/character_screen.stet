@@ -1,4 +1,5 @@
 // One character, with all that the viewer may see and do about it.
+import calls
 import icons { Icon }
 import router
 import widgets/dialog
@@ -64,13 +65,15 @@ view EarlierEditions(editions: [Edition]) {
 
 view PublishButton(dossier: Dossier, awaited: List<Text>) {
   live docket = Docket { ballots: dossier.ballots else [], edition_count: dossier.editions.size }
+  // The dialog would miss a change that came while the editor was reading the screen.
+  live decision = calls.deciding_on(@docket)
   var is_open = false
 
   <button class="primary" disabled={@docket.ballots.is_empty()} on.click={@is_open = true}>
     <Icon name={icons.stamp}/>"Publish an edition"
   </button>
   if @is_open {
-    <PublishDialog id={dossier.id} docket={@docket} awaited={awaited} on.close={@is_open = false}/>
+    <PublishDialog id={dossier.id} docket={@docket} seen={@decision.seen} awaited={awaited} on.close={@is_open = false}/>
   }
 }
 

@@ -1,5 +1,6 @@
 // The editor's decision, with a preview of the minority note that it will bring.
 import calls
+import calls { Seen }
 import locale
 import widgets/dialog
 import widgets/toasts
@@ -13,8 +14,7 @@ import ./syllable { Outcome }
 import ./two_counts { headline }
 
 // `awaited` names the scholars who haven't entered a reading.
-pub view PublishDialog(id: Str, docket: Docket, awaited: List<Text>, on.close) {
-  live decision = calls.deciding_on(docket)
+pub view PublishDialog(id: Str, docket: Docket, seen: Seen<Docket>, awaited: List<Text>, on.close) {
   live ballots = docket.ballots
   live offered = Choice.all.filter(choice => edition.refusal(@ballots, choice) is none)
   var picked: Choice? = none
@@ -26,7 +26,7 @@ pub view PublishDialog(id: Str, docket: Docket, awaited: List<Text>, on.close) {
     <form
       on.submit={
         choice = @chosen else fail calls.invalid("Choose what to publish.")
-        await Server.publishing.publish(id, @decision.seen, choice, form)
+        await Server.publishing.publish(id, seen, choice, form)
         toasts.show("The edition is published.", kind: :success)
         on.close()
       }
