@@ -1,14 +1,15 @@
 // The editor's forms, which add a character and change its sources.
 import editing { Draft }
 import router
-import widgets/dialog
 import ../../share/word { Period }
 import ../../src/characters { Dossier }
+import ./form_dialog { FormDialog }
 import ./layout { Field }
 
 pub view NewCharacterDialog(on.close) {
-  <dialog.Dialog aria-label="New character" on.close={on.close()}>
+  <FormDialog form_id="new-character" aria-label="New character" on.close={on.close()}>
     <form
+      id="new-character"
       on.submit={
         id = await Server.characters.add(form)
         router.push("/characters/{id}")
@@ -41,14 +42,15 @@ pub view NewCharacterDialog(on.close) {
         <button class="primary">"Add"</button>
       </footer>
     </form>
-  </dialog.Dialog>
+  </FormDialog>
 }
 
 pub view SourcesDialog(dossier: Dossier, on.close) {
   var draft = Draft.of(dossier.sources)
 
-  <dialog.Dialog aria-label="The character's sources" on.close={on.close()}>
+  <FormDialog form_id="sources" aria-label="The character's sources" on.close={on.close()}>
     <form
+      id="sources"
       edits={edit @draft}
       key={dossier.id}
       on.submit={
@@ -62,5 +64,5 @@ pub view SourcesDialog(dossier: Dossier, on.close) {
         <button class="primary">"Save"</button>
       </footer>
     </form>
-  </dialog.Dialog>
+  </FormDialog>
 }

@@ -2,7 +2,6 @@
 import calls
 import calls { Seen }
 import locale
-import widgets/dialog
 import widgets/toasts
 import ../../share/count
 import ../../share/edition
@@ -10,6 +9,7 @@ import ../../share/edition { Choice }
 import ../../share/reading { Ballot }
 import ../../src/publishing { Docket }
 import ./edition_card { MinorityNote }
+import ./form_dialog { FormDialog }
 import ./syllable { Outcome }
 import ./two_counts { headline }
 
@@ -22,8 +22,9 @@ pub view PublishDialog(id: Str, docket: Docket, seen: Seen<Docket>, awaited: Lis
   // If there's a choice to make, the page doesn't suggest an answer.
   live chosen = @offered.first_where(choice => @offered.size == 1 or @picked == choice)
 
-  <dialog.Dialog aria-label="New edition" class="publish" on.close={on.close()}>
+  <FormDialog form_id="new-edition" aria-label="New edition" class="publish" on.close={on.close()}>
     <form
+      id="new-edition"
       on.submit={
         choice = @chosen else fail calls.invalid("Choose what to publish.")
         await Server.publishing.publish(id, seen, choice, form)
@@ -64,7 +65,7 @@ pub view PublishDialog(id: Str, docket: Docket, seen: Seen<Docket>, awaited: Lis
         <button class="primary">"Publish"</button>
       </footer>
     </form>
-  </dialog.Dialog>
+  </FormDialog>
 }
 
 table title(choice: Choice) -> Str {
