@@ -12,7 +12,8 @@ pub table Period | label: Str {
 pub type Glyph = Text where is_one_character(it), "Enter one Chinese character."
 
 pub type Meaning = Text
-  where not is_all_ignorable(it) and it.char_count() <= 60, "Give its meaning in up to 60 characters."
+  where not is_all_ignorable(it) and it.char_count() <= 60,
+    "Give its meaning in up to 60 characters."
 
 pub type Sources = Text where it.char_count() <= 1_000, "Keep the sources to 1,000 characters."
 

@@ -65,6 +65,7 @@ view EarlierEditions(editions: [Edition]) {
 
 view PublishButton(dossier: Dossier, awaited: List<Text>) {
   live docket = Docket { ballots: dossier.ballots else [], edition_count: dossier.editions.size }
+
   // The dialog would miss a change that came while the editor was reading the screen.
   live decision = calls.deciding_on(@docket)
   var is_open = false
@@ -73,7 +74,13 @@ view PublishButton(dossier: Dossier, awaited: List<Text>) {
     <Icon name={icons.stamp}/>"Publish an edition"
   </button>
   if @is_open {
-    <PublishDialog id={dossier.id} docket={@docket} seen={@decision.seen} awaited={awaited} on.close={@is_open = false}/>
+    <PublishDialog
+      id={dossier.id}
+      docket={@docket}
+      seen={@decision.seen}
+      awaited={awaited}
+      on.close={@is_open = false}
+    />
   }
 }
 

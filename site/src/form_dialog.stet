@@ -7,12 +7,13 @@ pub view FormDialog(form_id: Str, on.close, children: view(), ...dialog) {
   action dismiss() {
     skip if running
 
-    if not form_state.is_dirty(form_id) or await dialog.confirm(
-      "Discard what you've entered?",
-      accept: "Discard it",
-      decline: "Keep writing",
-      is_destructive: true,
-    ) {
+    if not form_state.is_dirty(form_id)
+        or await dialog.confirm(
+          "Discard what you've entered?",
+          accept: "Discard it",
+          decline: "Keep writing",
+          is_destructive: true,
+        ) {
       await on.close()
     }
   }
