@@ -24,6 +24,11 @@ pub fn between(earlier: [Ballot], later: [Ballot]) -> List<Change> {
       == (every ballot in later { ballot.scholar_id != was.scholar_id })
   }
 
+  // Nobody is credited with a reading that isn't theirs.
+  claim every change in result {
+    if change.kind is :withdrew { earlier.has(change.ballot) } else { later.has(change.ballot) }
+  }
+
   kept = later.filter_map(ballot => Change { kind: try kind_of(earlier, ballot), ballot })
   gone = earlier.filter(ballot => not later.any(other => other.scholar_id == ballot.scholar_id))
   kept + gone.map(ballot => Change { kind: :withdrew, ballot })

@@ -142,6 +142,9 @@ pub fn minority_note(ballots: [Ballot], published: Reading?) -> List<Camp> {
       and every ballot in camp.ballots { ballots.has(ballot) and ballot.reading == camp.reading }
   }
 
+  // The note draws its readings with no label, so it mustn't have one that nobody entered.
+  claim every camp in result { not camp.ballots.is_empty() }
+
   others = ranked(count.readings(ballots)).filter(reading => published != reading)
   others.map(reading => Camp {
     reading,

@@ -38,6 +38,10 @@ pub type State {
 
 // Whether anyone's work depends on this character.
 pub fn State.is_in_use(self, character_id: Str) -> Bool {
+  // The mutation that removes a character and the rule that checks it both use this.
+  claim every scholar_id: Text { result or @proposals.row((character_id, scholar_id)) is none }
+  claim every number: Int { result or @editions.row((character_id, number)) is none }
+
   @proposals.count_under(character_id) > 0 or @editions.count_under(character_id) > 0
 }
 
