@@ -68,7 +68,12 @@ pub fn own_proposal(db: State, user: User, id: Str) -> Proposal? {
 
 // Everyone in the group sees every edition. The newest comes first.
 pub fn editions(db: State, _user: User, id: Str) -> List<Edition> {
-  db.editions.all().under(id).reversed().map(row => row.value().edition)
+  claim result.size == db.editions.count_under(id)
+  claim every number: Int {
+    if db.editions.row((id, number)) is some(saved) { result.has(saved.edition) }
+  }
+
+  db.editions.all().under(id).to_list().map(((_, saved)) => saved.edition).reversed()
 }
 
 // `State.invariants` keeps the numbers running from 1, so their count is the latest.

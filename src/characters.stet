@@ -27,6 +27,12 @@ pub data Dossier {
 }
 
 export query one(user: User, db: State, id: Text) -> Dossier {
+  // No reading is dropped or altered on its way to the screen.
+  claim if succeeds {
+    result.ballots == access.ballots(db, user, id)
+      and result.editions == access.editions(db, user, id)
+  }
+
   Character { word, sources } = access.character(db, user, id)
   ballots = access.ballots(db, user, id)
   may_keep = access.may(user.role, :keep_characters)

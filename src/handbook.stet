@@ -17,6 +17,11 @@ const page_size = 20
 
 // They're in the order that the group took them up.
 fn entries(db: State, user: User) -> List<Entry> {
+  // Each is a published character, and has its edition just as it was saved.
+  claim every entry in result {
+    db.editions.row((entry.id, db.editions.count_under(entry.id)))?.edition == entry.edition
+  }
+
   access.characters(db, user).filter_map(((id, character)) => {
     edition = try access.latest_edition(db, user, id)
     since = changes.between(edition.ballots, try access.ballots(db, user, id))
@@ -26,6 +31,8 @@ fn entries(db: State, user: User) -> List<Entry> {
 
 // A page that doesn't exist gives the nearest one.
 export query leaf(user: User, db: State, page: Int) -> Leaf {
+  claim fails or every entry in result.entries { entries(db, user).has(entry) }
+
   all = entries(db, user)
   page_count = max(1, all.size.ceil_div(page_size))
   number = page.clamp(1, page_count)

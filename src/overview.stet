@@ -6,6 +6,7 @@ import ../share/count
 import ../share/count { Supported, Verdict }
 import ../share/edition { Edition, minority_note }
 import ../share/reading { Ballot }
+import ../share/roles { Role }
 import ../share/word { Word }
 import ./access
 import ./state { State }
@@ -31,6 +32,21 @@ pub data Overview { characters: List<Listed>, may_keep: Bool, has_duties: Bool }
 
 // The newest come first.
 export query list(user: User, db: State) -> Overview {
+  // A member's row for an unpublished character says nothing about its readings.
+  claim fails or every row in result.characters {
+    if user.role == Role.member.rank and db.editions.count_under(row.id) == 0 {
+      row == Listed {
+        id: row.id,
+        word: row.word,
+        verdict: none,
+        reading_count: none,
+        is_unproposed: false,
+        published: none,
+        needs_viewer: false,
+      }
+    }
+  }
+
   newest_first = access.characters(db, user).reversed()
   Overview {
     characters: newest_first.map(((id, character)) => listed(db, user, id, character.word)),
