@@ -7,7 +7,11 @@ The brief leaves these open. Each has the answer that the app gives today.
 2. **Does the editor vote?** No. An editor who could enter a reading could break a tie, or take the label off an assembled reading. A scholar who becomes an editor keeps their earlier readings, but can't change them.
 3. **Is there a quorum?** No. "Most supported" means more votes than any other, and needn't be a majority. The editor is shown who hasn't entered a reading, and decides when to publish.
 4. **Do members see work in progress?** Not until a character's first edition. From then on they see all of its readings, even later ones, so publishing early hides nobody.
-5. **Who watches the admin?** Nobody. An admin decides who is a scholar, so could invite a second account of their own. A group that minds should keep its admin and its editor apart.
+5. **Who watches the admin?** Nobody. An admin decides who is a scholar, and can also publish. So they can break a tie with a second account of their own, or demote a scholar before they vote. A group that minds should keep its admin and its editor apart. The app could instead refuse to let an admin publish.
+6. **May someone take a name that another has given up?** Yes. An older edition then seems to credit its reading to the name's new owner. The app could instead keep a name for good once it's in an edition.
+7. **Who stops a name that only looks like someone else's?** The app knows some common doubles, but not all: `Βo` with a Greek capital passes beside `Bo`. Names that were saved before a check was added also stay. The sure way is to let only an admin set names.
+8. **Must the download spell every reading exactly?** It doesn't where a spreadsheet might run part of a cell, so `a,-e` is `a,'-e` even in the Spelling column. The other choices are to take that risk, or to add a second download that isn't for spreadsheets.
+9. **Should the list of characters show the minority readings?** It only says how many there are. They're beside the published reading on the character's screen, in the handbook and in the download.
 
 ## Rules that always hold
 | Who | Sees | Does |
@@ -41,13 +45,17 @@ The brief leaves these open. Each has the answer that the app gives today.
 
 ## Other rules that a user would notice
 - A part is 1 to 24 characters, saved as typed. One that has a space or an invisible character is refused, since it would split a vote unseen. A part that's absent is written `∅`.
-- A character can be listed again with another meaning or period, but not with the same ones.
+- A character can be listed again with another meaning or period, but not with the same ones. A compatibility form or a variation selector doesn't make it another character, and meanings are compared as names are.
 - A scholar's readings still count after their account is disabled or their role changes.
 - Scholars can go on changing their readings after an edition. The changes are listed beside it.
 - Unless the counts agree, an edition says what the unpublished count gave, or which parts were tied, on its character's screen, in the handbook and in the download. The list of characters shows only what was published.
 - In the download, a cell that a spreadsheet would run or convert gets an apostrophe before it, so `-aŋ` is `'-aŋ`, `'-aŋ` is `''-aŋ` and `3-5` is `'3-5`. An apostrophe can also be a sound, so the Spelling column has each reading as it was typed, as in `⟨k -aŋ 3-5⟩`. Even there, a `-`, `+`, `=` or `@` that follows a comma or a semicolon gets one.
-- An edition that would only repeat the last one is refused.
+- An edition that would only repeat the last one is refused. Any difference in the reason, even a space, or in a scholar's name is enough for a new one.
+- An edition shows its supporters' evidence, as well as its dissenters'.
+- If a reading changes while the editor has its character's screen open, their next Publish is stopped once.
+- Escape or a click outside a dialog asks before it discards what was entered. Cancel doesn't ask.
+- A symbol key adds to the end of its part, wherever the caret is.
 - An edition's label and counts are about the readings that it holds, even if a scholar enters the assembled reading later.
-- Spellings that look alike, such as `g` and `ɡ`, get a warning, and are still counted apart.
-- Nobody can take a name that someone else has, even in another case, with other spacing or with invisible characters. Letters that only look alike, such as `g` and `ɡ`, still make different names. An admin whom the settings add is called Admin, or else Admin 2 and so on.
+- Spellings that look alike, such as `g` and `ɡ`, or `k'` and `k’`, get a warning, and are still counted apart. src/look.stet lists the doubles that the app knows.
+- Nobody can take a name that someone else has, even in another case, with other spaces between its words, with invisible characters or with those doubles. A name is refused if it has an invisible character other than a plain space, a joiner or a variation selector. An admin whom the settings add is called Admin, or else Admin 2 and so on.
 - An edition keeps the names that people had when it was published.

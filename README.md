@@ -22,7 +22,7 @@ The page is in English, and uses the device's own fonts for Chinese and the IPA.
 **Readings**
 - Only its own scholar can enter, alter or remove a reading, and it's saved as it was sent, under a listed character. That a fair reading is accepted, and one from an outdated screen refused, is only tested.
 - Only an editor or an admin keeps the list of characters. A character's form, meaning and period never change, and it isn't removed while it has a reading or an edition.
-- An unpublished character's readings make no difference to the readings that a member is given for any character, or to the reply of `characters.one`, which a character's screen is drawn from. Other queries can open saved readings only through the same function. They could still count them, and it's only tested that the list, the handbook, the scholars still awaited and the mutations' refusals give nothing away. Nothing covers timing.
+- An unpublished character's readings make no difference to the readings that a member is given for any character, or to the reply of `characters.one`, which a character's screen is drawn from. A member's row for it in the list has no count or result, and the handbook has no entry for it. Other queries can open saved readings only through the same function. They could still count them, and it's only tested that the rest of the list and the handbook, the scholars still awaited and the mutations' refusals give nothing away. Nothing covers timing.
 
 **Publishing**
 - Only an editor or an admin publishes, and never a reading that won neither count. An unresolved edition takes a tie, and none is published with no readings.
@@ -31,19 +31,20 @@ The page is in English, and uses the device's own fonts for Chinese and the IPA.
 - It accepts every edition of a listed character that keeps these rules and doesn't repeat the last, and saves the editor's choice and reason.
 - An edition holds every reading that was saved at the time, with its evidence and its own scholar's name, and no others. It says who published it and when, and it's never changed or removed.
 - An edition is saved under its own number, which is between 1 and the character's count of editions, so there's no gap. That the latest is the one shown is only tested.
-- The minority note has every scholar who didn't enter the published reading, under the reading that they did enter. Its order, and that nobody is in it twice, are only tested.
+- A character's screen is sent all of its editions, just as they were saved. Each edition in the handbook is as it was saved too. That the handbook has every published character is only tested.
+- The minority note has every scholar who didn't enter the published reading, under the reading that they did enter, and no reading that nobody entered. Its order, and that nobody is in it twice, are only tested.
 - An edition says "Both counts agree" only if they do. Otherwise it comes with each unpublished count's result or tie. The words for a tie are only tested.
-- Each of today's readings is in an edition or among the changes since it, and so is each withdrawal. Whether a change is called entered, changed or revised is only tested.
+- Each of today's readings is in an edition or among the changes since it, and so is each withdrawal. No change has a made-up reading. Whether a change is called entered, changed or revised, and that an unchanged reading isn't listed, are only tested.
 
 ## What's checked as it runs
 The rules in src/state.stet are also checked on every change. One of them isn't proved: that only an admin sets someone else's name. The proofs are about this build's changes. Data that another build saved is checked at the start, but only for its editions' numbers, and that each reading's character is listed.
 
 ## What's only tested
 `stet test --scripts` covers the rest:
-- What the screens, paper and the download show, including the label, the minority note, a tie, and parts such as `-aŋ` that a spreadsheet would change. Paper is Chromium's print styles, without page breaks, and no test opens a real spreadsheet.
-- Which text may be a part, lookalike spellings, accounts, and that no two people share a name.
+- What the screens, paper and the download show, including the label, the minority note, everyone's evidence, a tie, and parts such as `-aŋ` that a spreadsheet would change. Paper is Chromium's print styles, without page breaks, and no test opens a real spreadsheet.
+- Which text may be a part, lookalike spellings, accounts, that no two people share a name, and that no word is listed twice.
 - That the server agrees with a plain model, over generated readings, withdrawals and editions.
-- Screens that are out of date, lost replies, people acting at once, crashes, and 400 characters with 15 scholars on the built server.
+- Dialogs that are dismissed by accident, screens that are out of date, lost replies, people acting at once, crashes, and 400 characters with 15 scholars on the built server.
 
 ## Finding your way
 - share/ has the counting (count.stet) and what may be published (edition.stet). The server and the page both use it.
