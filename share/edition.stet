@@ -1,7 +1,7 @@
 // What an editor may publish, and the minority note that goes with it.
 import ./count
 import ./plurality { ranked, wins }
-import ./reading { Ballot, Reading }
+import ./reading { Ballot, Reading, Slot }
 import ./visible
 
 // The editor picks a count, and never types a reading.
@@ -120,8 +120,16 @@ pub fn Edition.other_counts(self) -> List<OtherCount> {
 // What's said in place of a reading, where this count is tied.
 pub fn Method.tie_notice(self, ballots: [Ballot]) -> Text {
   if self is :whole { return "a tie, which stays unresolved" }
-  tied = count.tied_slots(ballots).map(slot => "the {slot.name}")
-  "a tie on {tied.join(" and ")}, which stays unresolved"
+  "a tie on {named(count.tied_slots(ballots))}, which stays unresolved"
+}
+
+pub fn named(slots: [Slot]) -> Text {
+  names = slots.map(slot => "the {slot.name}")
+  if names is [first, second, third] {
+    "{first}, {second} and {third}"
+  } else {
+    names.join(" and ")
+  }
 }
 
 // The scholars who entered one reading.

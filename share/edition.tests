@@ -37,4 +37,6 @@ test "a tie in the parts names each part that's tied" {
     == "a tie on the final, which stays unresolved"
   expect Method.in_parts.tie_notice(ballots_of(["k ang 平", "g ang 上"]))
     == "a tie on the initial and the tone, which stays unresolved"
+  expect Method.in_parts.tie_notice(ballots_of(["k juwŋ 平", "g iuŋ 去"]))
+    == "a tie on the initial, the final and the tone, which stays unresolved"
 }

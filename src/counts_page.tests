@@ -34,6 +34,13 @@ test "each scholar has a row, in which only the winning parts are colored" {
   })
 }
 
+test "a tie on all three parts names each of them" {
+  play(() => {
+    expect study(["k juwŋ 平", "g iuŋ 去"]).editors_tab().texts(css(".by-parts .outcome"))
+      == ["Unresolved Tied on the initial, the final and the tone"]
+  })
+}
+
 test "a tie is shown as unresolved, until a scholar changes their mind" {
   play(() => {
     group = study(["k ang 平", "g ang 上"])

@@ -2,6 +2,7 @@
 import locale
 import ../../share/count
 import ../../share/count { Verdict }
+import ../../share/edition
 import ../../share/plurality { ranked, votes_for, winner }
 import ../../share/reading { Ballot, Slot }
 import ./syllable { Outcome, Piece, Syllable, Unresolved }
@@ -49,6 +50,8 @@ view PartsCount(ballots: List<Ballot>) {
     <h3 class="eyebrow">"Assembled from parts"</h3>
     if count.assembled(ballots) is some(reading) {
       <Outcome supported={count.supported(ballots, reading)} is_large={true}/>
+    } else if @tied.size == Slot.all.size {
+      <Unresolved why="Tied on {edition.named(@tied)}"/>
     } else {
       <Unresolved why="Tied on the {locale.list(@tied.map(slot => Text(slot.name)))}"/>
     }
