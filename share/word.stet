@@ -21,6 +21,9 @@ pub data Word { glyph: Glyph, meaning: Meaning, period: Period }
 
 pub Word is fields.Fields
 
+// For a message. The form alone may stand for several words.
+pub fn Word.named(self) -> Text { "{@glyph} “{@meaning}”" }
+
 // A variation selector may follow the character, to pick one of its old forms.
 fn is_one_character(text: Str) -> Bool {
   match text.chars.list() {

@@ -9,7 +9,7 @@ import ../share/roles { Role }
 import ./ballot_box
 import ./state { Character, State }
 
-pub type Action = keep_characters | vote | publish | see_unpublished
+pub type Action = keep_characters | vote | publish | see_unpublished | keep_rounds
 
 // The first row that matches wins.
 table refusal(action: Action, role: Role) -> Str? {
@@ -21,12 +21,14 @@ table refusal(action: Action, role: Role) -> Str? {
   :publish         | _                 => "Only an editor can publish."
   :see_unpublished | :member           => "Members see a character's readings once it's published."
   :see_unpublished | _                 => none
+  :keep_rounds     | :editor or :admin => none
+  :keep_rounds     | _                 => "Only an editor can open or close a round."
 }
 
 // Queries send the page this answer, so that it offers only what `permit` would allow.
 pub fn may(rank: Int, action: Action) -> Bool {
   claim result == match action {
-    :keep_characters | :publish => is_editor(rank)
+    :keep_characters | :keep_rounds | :publish => is_editor(rank)
     :vote => rank == Role.scholar.rank
     :see_unpublished => rank == Role.scholar.rank or is_editor(rank)
   }

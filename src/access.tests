@@ -7,7 +7,7 @@ import ./characters
 import ./main { play }
 import ./people { invited }
 import ./readings
-import ./scenes { add_character, enter, proposal_of, publish_as }
+import ./scenes { add_character, enter, open_round, proposal_of, publish_as }
 
 // This finds each export by itself, and fails if a user can see or change what's another's, or use
 // what's only for admins. What the whole group is meant to share is listed.
@@ -71,6 +71,7 @@ test "a member can't tell what an unpublished reading is, with another character
 fn try_to_add(outsiders: [TestClient]) {
   for outsider in outsiders {
     expect add_character(outsider) fails e and e.kind is :forbidden | :signed_out
+    expect open_round(outsider, ["岡→ridge"]) fails e and e.kind is :forbidden | :signed_out
   }
 }
 
@@ -86,12 +87,13 @@ fn set_up_users(name: Str) -> Customer {
   enter(user, id, "k ang 平")
   _ = editor.send(Server.characters.set_sources(id, Edit.of("", "古郎切")))
   publish_as(editor, id, :whole, "")
+  _ = open_round(editor, ["東→east of {name}"])
   Customer {
     people: [user],
     staff: [copy admin, copy editor],  // They may see every user's data.
     staff_only: [
       "/_calls/people/*", "/_calls/characters/add", "/_calls/characters/set_sources",
-      "/_calls/characters/remove", "/_calls/publishing/publish",
+      "/_calls/characters/remove", "/_calls/publishing/publish", "/_calls/rounds/open",
     ],
     refused: [(signed_out, "/_calls/account/me"), (editor, "/_calls/people/*")],
     leavers: [(leaver, admin.new_call(Server.people.set_disabled(leaver_id, true)))],

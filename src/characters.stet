@@ -64,7 +64,8 @@ export mutation add(edit db: State, edit tx: Tx, word: Word, sources: Sources) -
   id
 }
 
-// Two rows that look the same would divide the scholars' readings between them.
+// Two rows that look the same would divide the scholars' readings between them. This is
+// `look_of_word`'s comparison, but skips the meanings where the forms differ.
 fn is_same_word(a: Word, b: Word) -> Bool {
   a.period == b.period
     and look_of(a.glyph) == look_of(b.glyph)
@@ -93,4 +94,7 @@ export mutation remove(edit db: State, edit tx: Tx, id: Text) {
   }
 
   db.characters.remove(id)
+  place = db.places.get(id) else return
+  db.places.remove(id)
+  if db.round_size(place.round_id) == 0 { db.rounds.remove(place.round_id) }
 }

@@ -21,6 +21,11 @@ pub fn look_of(text: Str) -> Text {
   look.words().list().join(" ")
 }
 
+// Within a period, two words that have the same look are one word.
+pub type WordLook = (Text, Text)
+
+pub fn look_of_word(glyph: Str, meaning: Str) -> WordLook { (look_of(glyph), look_of(meaning)) }
+
 // Unicode's spaces, the blank of Braille, and Hangul's fillers.
 fn leaves_a_gap(char: Char) -> Bool {
   unicode.trim("{char}").is_empty() or char is '\u{2800}' | '\u{3164}' | '\u{ffa0}'

@@ -8,8 +8,10 @@ import ../share/reading { Evidence, Proposal }
 import ../share/word { Glyph, Meaning, Word }
 import ./account { joined }
 import ./characters
+import ./overview
 import ./publishing { Docket }
 import ./readings
+import ./rounds
 
 pub fn word_of(glyph: Glyph = "岡", meaning: Meaning = "ridge") -> Word {
   Word { glyph, meaning, period: :middle_chinese }
@@ -103,3 +105,19 @@ pub fn busy_group() -> Study {
   _ = add_character(editor, "月", "moon")
   group
 }
+
+// Text to paste. In each line, → stands for a tab.
+pub fn pasted(lines: [Str]) -> Text { lines.map(line => "{line.replace("→", "\t")}\r\n").join("") }
+
+// Returns its id.
+pub fn open_round(editor: TestClient, lines: [Str]) -> Text {
+  editor.send(Server.rounds.open("東韻", :middle_chinese, pasted(lines)))
+}
+
+// The id of the newest character that has this form.
+pub fn id_of(viewer: TestClient, glyph: Str) -> Text {
+  all = viewer.send(Server.overview.list()).characters
+  all.first_where(listed => listed.word.glyph == glyph)?.id else panic("it isn't listed")
+}
+
+pub const east_rhymes: [Str] = ["東→east", "同→same", "弓→bow", "風→wind", "中→middle", "空→empty"]

@@ -8,7 +8,7 @@ import ../share/edition { Edition }
 import ../share/reading { Evidence, Reading }
 import ../share/roles { Role }
 import ../share/visible { is_all_ignorable }
-import ../share/word { Sources, Word }
+import ../share/word { Period, Sources, Word }
 import ./ballot_box
 import ./edition_rules
 
@@ -22,6 +22,20 @@ pub data SavedProposal { reading: Reading, evidence: Evidence }
 
 pub data SavedEdition { edition: Edition, editor_id: Text }
 
+pub type Title = Text
+  where not is_all_ignorable(it) and it.char_count() <= 60, "Enter a title of 1 to 60 characters."
+
+pub data Round { title: Title, period: Period, is_closed: Bool }
+
+// Where a character is in its round. Removing another leaves a gap in the positions.
+pub data Place { round_id: Text, position: Int }
+
+pub data PlaceIndexes { round: store.Index<Text> }
+
+pub PlaceIndexes is store.Indexes<Text, Place> {
+  fn add_keys(edit self, _key: Text, place: Place) { @round.add(place.round_id) }
+}
+
 // By user id. These are shown to others, and email addresses aren't.
 pub type Names = store.Table<Text, UserName>
 
@@ -34,6 +48,9 @@ pub type State {
   pub proposals: Proposals = store.Table(),
   // By character id and edition number.
   pub editions: store.Table<(Text, Int), SavedEdition> = store.Table(),
+  pub rounds: store.Table<Text, Round> = store.Table(),  // by id
+  // By character id, so a character can't be in two rounds.
+  pub places: store.Table<Text, Place, store.InMemory, PlaceIndexes> = store.Table(),
 }
 
 // Whether anyone's work depends on this character.
@@ -44,6 +61,8 @@ pub fn State.is_in_use(self, character_id: Str) -> Bool {
 
   @proposals.count_under(character_id) > 0 or @editions.count_under(character_id) > 0
 }
+
+pub fn State.round_size(self, round_id: Str) -> Int { @places.count_by(it => it.round, round_id) }
 
 pub State is store.Tables
 
@@ -67,7 +86,7 @@ pub State is saved_state.Stored {
   // This runs after every change, whichever mutation, job or sign-up made it. If a rule is broken,
   // nothing is saved.
   fn rules(before: State, after: State, edit tx: saved_state.Tx) {
-    State { names, characters, proposals, editions } = after
+    State { names, characters, proposals, editions, rounds, places } = after
 
     only_own_name = names.all_changes(before.names, (member_id, _, _) => member_id == tx.user_id)
     tx.guard_rule(
@@ -142,11 +161,26 @@ pub State is saved_state.Stored {
       editions.all_new_values(before.editions, saved => saved.edition, edition_rules.is_explained)
     kept_explained = tx.keeps_rule("unless the counts agree, there's a reason", is_explained)
     proved require kept_explained
+
+    rounds_by_editor = rounds.all_changes(before.rounds, (_, _, _) => is_editor)
+      and places.all_changes(before.places, (_, _, _) => is_editor)
+    tx.guard_rule("only an editor keeps the rounds", rounds_by_editor)
+
+    joins_unread = places.all_changes(before.places, (id, was, _) => {
+      was is not none or not after.is_in_use(id)
+    })
+
+    tx.guard_rule("a character that's in use doesn't join a round", joins_unread)
+
+    stays_in_round =
+      places.all_changes(before.places, (id, was, _) => { was is none or not characters.has(id) })
+
+    tx.guard_rule("a character stays in its round until it's removed", stays_in_round)
   }
 
   // These run after every change too, and on all the rows that another build has saved.
   fn invariants(before: State, after: State, edit checks: saved_state.Checks) {
-    State { characters, proposals, editions, .. } = after
+    State { characters, proposals, editions, rounds, places, .. } = after
 
     has_character =
       proposals.all_changes(before.proposals, (key, _, now) => now is none or characters.has(key.0))
@@ -167,5 +201,19 @@ pub State is saved_state.Stored {
 
     kept_in_order = checks.keeps_rule("editions are numbered from 1, with no gap", has_no_gap)
     proved require kept_in_order
+
+    is_listed = places.all_changes(before.places, (id, _, now) => now is none or characters.has(id))
+      and characters.all_changes(
+        before.characters,
+        (id, _, now) => now is not none or not places.has(id),
+      )
+    checks.guard_rule("a round's characters are listed", is_listed)
+
+    has_characters = rounds.all_changes(before.rounds, (id, _, _) => after.is_round_if_filled(id))
+      and places.all_old_rows(before.places, place => after.is_round_if_filled(place.round_id))
+      and places.all_new_values(before.places, place => place.round_id, id => rounds.has(id))
+    checks.guard_rule("a round exists just while it has characters", has_characters)
   }
 }
+
+fn State.is_round_if_filled(self, id: Str) -> Bool { @rounds.has(id) == (@round_size(id) > 0) }

@@ -8,6 +8,9 @@ const east = Character {
   sources: "",
 }
 
+const rhymes = Round { title: "東韻", period: :middle_chinese, is_closed: false }
+const in_rhymes = Place { round_id: "rhymes", position: 0 }
+
 fn proposal_by(scholar_id: Str, spelled: Str) -> Private<SavedProposal> {
   Private(scholar_id, SavedProposal { reading: reading_of(spelled), evidence: "" })
 }
@@ -44,6 +47,9 @@ fn rule_broken_by(user_id: Str, role: Role, make_edit: fn(edit State)) -> Text? 
   before.proposals.insert(("east", "bo"), proposal_by("bo", "t ong 平"))
   for name in ["ann", "bo", "ed"] { before.names.insert(name, name) }
   before.editions.insert(("east", 1), fair_edition())
+  before.rounds.insert("rhymes", rhymes)
+  before.characters.insert("placed", east)
+  before.places.insert("placed", in_rhymes)
   var after = copy before, tx = saved_state.fake_tx(user_id, Moment.epoch(), role.rank)
   make_edit(edit after)
   saved_state.run_rules(before, after, edit tx)
@@ -169,4 +175,45 @@ test "a reading is of a listed character" {
   stray = proposal_by("ann", "t ung 平")
   expect rule_broken_by("ann", :scholar, db => db.proposals.put(("west", "ann"), stray))
     == "a reading is of a listed character"
+}
+
+test "only an editor keeps the rounds" {
+  role = each(Role.member, Role.scholar, Role.editor, Role.admin)
+  (is_editor, closed) = (role is :editor | :admin, Round { ..rhymes, is_closed: true })
+  expect is_allowed("ed", role, db => db.rounds.put("rhymes", closed)) == is_editor
+  expect is_allowed("ed", role, db => db.places.put("unread", in_rhymes)) == is_editor
+}
+
+test "a character that's in use doesn't join a round" {
+  expect rule_broken_by("ed", :editor, db => db.places.put("east", in_rhymes))
+    == "a character that's in use doesn't join a round"
+}
+
+test "a character stays in its round until it's removed" {
+  broken = rule_broken_by("ed", :editor, db => {
+    db.places.remove("placed")
+    db.rounds.remove("rhymes")
+  })
+
+  expect broken == "a character stays in its round until it's removed"
+}
+
+test "a round's characters are listed" {
+  rule = "a round's characters are listed"
+  expect rule_broken_by("ed", :editor, db => db.places.put("west", in_rhymes)) == rule
+  expect rule_broken_by("ed", :editor, db => db.characters.remove("placed")) == rule
+}
+
+test "a round exists just while it has characters" {
+  rule = "a round exists just while it has characters"
+  nowhere = Place { round_id: "other", position: 0 }
+  expect rule_broken_by("ed", :editor, db => db.places.put("unread", nowhere)) == rule
+  expect rule_broken_by("ed", :editor, db => db.rounds.put("other", rhymes)) == rule
+  expect rule_broken_by("ed", :editor, db => db.rounds.remove("rhymes")) == rule
+  emptied = rule_broken_by("ed", :editor, db => {
+    db.characters.remove("placed")
+    db.places.remove("placed")
+  })
+
+  expect emptied == rule
 }

@@ -1,0 +1,96 @@
+// Rounds, in which the group works through many characters for one meeting.
+import calls
+import server/backend { Tx }
+import ../share/visible { says_something }
+import ../share/word { Glyph, Meaning, Period, Word }
+import ./access
+import ./look { WordLook, look_of_word }
+import ./paste
+import ./paste { BadLine, Line }
+import ./state { Character, Place, Round, State, Title }
+
+const max_lines = 200
+
+// What a pasted line stands for.
+type Joiner = listed(id: Text) | unlisted(Word)
+
+// Returns the new round's id.
+export mutation open(
+  edit db: State,
+  edit tx: Tx,
+  title: Title,
+  period: Period,
+  pasted: Text,
+) -> Text {
+  access.permit(tx.role, :keep_rounds)
+  if not says_something(title) { fail calls.invalid("Enter a title.", field: "title") }
+  joiners = read_joiners(db, period, paste.lines(pasted))
+  round_id = tx.new_id()
+  db.rounds.insert(round_id, Round { title, period, is_closed: false })
+  for position, joiner in joiners {
+    id = match joiner {
+      :listed(listed_id) => listed_id
+      :unlisted(word) => {
+        new_id = tx.new_id()
+        db.characters.insert(new_id, Character { word, sources: "" })
+        new_id
+      }
+    }
+
+    db.places.insert(id, Place { round_id, position })
+  }
+
+  round_id
+}
+
+fn read_joiners(db: State, period: Period, lines: [Line]) -> List<Joiner> {
+  if not (1 <= lines.size <= max_lines) {
+    fail calls.invalid("Paste 1 to {max_lines} lines. This has {lines.size}.", field: "pasted")
+  }
+
+  listed = listed_ids(db, period)
+  var first_lines = Map<WordLook, Int>()
+  paste.read_all(lines, line => {
+    word = read_word(line, period)
+    look = look_of_word(word.glyph, word.meaning)
+    if first_lines.get(look) is some(first) { fail BadLine { why: "It repeats line {first}." } }
+    first_lines[look] = line.number
+    ids = listed.get(look) else []
+    for id in ids {
+      if why_taken(db, id) is some(why) { fail BadLine { why: "{word.named()} {why}." } }
+    }
+
+    if ids.first() is some(id) { Joiner.listed(id) } else { Joiner.unlisted(word) }
+  })
+}
+
+// Data from before words were compared by their look may list one twice.
+fn listed_ids(db: State, period: Period) -> Map<WordLook, List<Text>> {
+  var ids = Map<WordLook, List<Text>>()
+  for row in db.characters.all() {
+    word = row.value().word
+    if word.period != period { continue }
+    ids.get_or_insert(look_of_word(word.glyph, word.meaning), []).push(row.key())
+  }
+
+  ids
+}
+
+fn read_word(line: Line, period: Period) -> Word {
+  [first, second] = line.cells else fail BadLine {
+    why: "It needs 2 cells, a character and its meaning, but has {line.cells.size}.",
+  }
+
+  glyph = Glyph.of(first) else fail BadLine { why: "Its first cell isn't one Chinese character." }
+  if not says_something(second) { fail BadLine { why: "It has no meaning." } }
+  meaning = Meaning.of(second) else fail BadLine { why: "Its meaning is over 60 characters." }
+  Word { glyph, meaning, period }
+}
+
+// Returns none if this character is free to join a round.
+fn why_taken(db: State, id: Str) -> Text? {
+  if db.places.has(id) { return "is in another round" }
+  if db.editions.count_under(id) > 0 { return "already has an edition" }
+  if db.proposals.count_under(id) > 0 { return "already has a reading" }
+  none
+}
