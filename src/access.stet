@@ -2,14 +2,15 @@
 // test the user themselves.
 import calls
 import server/backend { User }
+import server/private_rows
 import ../share/edition { Edition }
 import ../share/reading { Ballot, Proposal }
 import ../share/roles
 import ../share/roles { Role }
 import ./ballot_box
-import ./state { Character, State }
+import ./state { Character, Round, State }
 
-pub type Action = keep_characters | vote | publish | see_unpublished | keep_rounds
+pub type Action = keep_characters | vote | publish | see_unpublished | keep_rounds | see_rounds
 
 // The first row that matches wins.
 table refusal(action: Action, role: Role) -> Str? {
@@ -23,6 +24,8 @@ table refusal(action: Action, role: Role) -> Str? {
   :see_unpublished | _                 => none
   :keep_rounds     | :editor or :admin => none
   :keep_rounds     | _                 => "Only an editor can open or close a round."
+  :see_rounds      | :member           => "Only scholars and editors can see that."
+  :see_rounds      | _                 => none
 }
 
 // Queries send the page this answer, so that it offers only what `permit` would allow.
@@ -30,7 +33,7 @@ pub fn may(rank: Int, action: Action) -> Bool {
   claim result == match action {
     :keep_characters | :keep_rounds | :publish => is_editor(rank)
     :vote => rank == Role.scholar.rank
-    :see_unpublished => rank == Role.scholar.rank or is_editor(rank)
+    :see_unpublished | :see_rounds => rank == Role.scholar.rank or is_editor(rank)
   }
 
   refusal(action, roles.with_rank(rank)) is none
@@ -51,20 +54,37 @@ pub fn character(db: State, _user: User, id: Str) -> Character {
   db.characters.get(id) else fail calls.not_found("That character isn't on the group's list.")
 }
 
+// Whether the user may know who has entered a reading of this character.
+fn may_follow(db: State, user: User, id: Str) -> Bool {
+  db.editions.count_under(id) > 0 or may(user.role, :see_unpublished)
+}
+
 // Returns none if the user may not see this character's readings yet.
 pub fn ballots(db: State, user: User, id: Str) -> List<Ballot>? {
-  claim if user.role == Role.member.rank { (result is none) == (db.editions.count_under(id) == 0) }
-  claim if user.role == Role.scholar.rank or is_editor(user.role) { result is not none }
+  claim if db.is_sealed(id) {
+    result is none
+  } else if user.role == Role.member.rank {
+    (result is none) == (db.editions.count_under(id) == 0)
+  } else if user.role == Role.scholar.rank or is_editor(user.role) {
+    result is not none
+  }
+
   claim if result is some(all) { all == ballot_box.open(db.proposals, db.names, id) }
 
-  is_published = db.editions.count_under(id) > 0
-  if not is_published and not may(user.role, :see_unpublished) { return none }
+  if db.is_sealed(id) or not may_follow(db, user, id) { return none }
   ballot_box.open(db.proposals, db.names, id)
 }
 
+// The ids of the scholars who have entered a reading, which a seal doesn't hide.
+pub fn entered_by(db: State, user: User, id: Str) -> List<Text>? {
+  if not may_follow(db, user, id) { return none }
+  db.proposals.all().under(id).keys().map(key => key.1)
+}
+
 pub fn own_proposal(db: State, user: User, id: Str) -> Proposal? {
-  all = try ballots(db, user, id)
-  own = try all.first_where(ballot => ballot.scholar_id == user.id)
+  if not may_follow(db, user, id) { return none }
+  stored = try db.proposals.get((id, user.id))
+  own = stored.read(private_rows.read_as(user.id)) else panic("it's saved under its owner's id")
   Proposal { reading: own.reading, evidence: own.evidence }
 }
 
@@ -81,4 +101,16 @@ pub fn editions(db: State, _user: User, id: Str) -> List<Edition> {
 // `State.invariants` keeps the numbers running from 1, so their count is the latest.
 pub fn latest_edition(db: State, _user: User, id: Str) -> Edition? {
   db.editions.get((id, db.editions.count_under(id)))?.edition
+}
+
+pub fn round(db: State, user: User, id: Str) -> Round {
+  permit(user.role, :see_rounds)
+  db.rounds.get(id) else fail calls.not_found("There's no such round.")
+}
+
+// A character's round, with its id. To a member, no character is in one.
+pub fn round_of(db: State, user: User, character_id: Str) -> (Text, Round)? {
+  if not may(user.role, :see_rounds) { return none }
+  place = try db.places.get(character_id)
+  (place.round_id, try db.rounds.get(place.round_id))
 }

@@ -1,13 +1,19 @@
 import calls { Edit, Seen }
 import server/access_test { Customer }
-import server/scenarios { TestClient, anonymous }
+import server/scenarios { Reply, TestClient, anonymous }
 import server/two_worlds
+import ../share/count { reading_of }
+import ../share/reading { Ballot, Evidence }
 import ./account { joined, signed_in }
 import ./characters
 import ./main { play }
 import ./people { invited }
+import ./publishing { Docket }
 import ./readings
-import ./scenes { add_character, enter, open_round, proposal_of, publish_as }
+import ./rounds
+import ./scenes {
+  add_character, enter, id_of, open_round, pasted, proposal_of, publish_as, word_of,
+}
 
 // This finds each export by itself, and fails if a user can see or change what's another's, or use
 // what's only for admins. What the whole group is meant to share is listed.
@@ -67,6 +73,64 @@ test "a member can't tell what an unpublished reading is, with another character
   })
 }
 
+// In one world Ann agrees with Bo. In the other they're tied, on spellings that look alike.
+test "nobody else can tell what a sealed reading or its evidence says" with scenarios {
+  set_time_limit(5m)
+  two_worlds.run(play, except: ["POST /_calls/rounds/close"], worlds => {
+    (admin, ed, bo) = (signed_in("admin"), joined("ed", :editor), joined("bo", :scholar))
+    ((ann, ann_id), mei) = (invited("ann", :scholar), joined("mei"))
+    published_id = add_character(ed)
+    enter(bo, published_id, "k ang 平")
+    publish_as(ed, published_id, :whole, "")
+    _ = open_round(ed, ["空→empty", "同→same"])
+    (shared_id, lone_id) = (id_of(ed, "空"), id_of(ed, "同"))
+    enter(bo, shared_id, "k' uwŋ 平")
+    _ = worlds.secretly_either(
+      owner: ann,
+      outsiders: [bo, ed, admin, mei, anonymous()],
+      () => enter_both(ann, shared_id, lone_id, "k' uwŋ 平", ""),
+      () => enter_both(ann, shared_id, lone_id, "k’ uŋ 去", "苦紅切"),
+    )
+
+    guess = Ballot {
+      scholar_id: ann_id,
+      scholar: "ann",
+      reading: reading_of("k' uwŋ 平"),
+      evidence: "",
+    }
+
+    seen = Seen.of(Docket { ballots: [guess], edition_count: 0 })
+    for outsider in [bo, ed, admin, mei, anonymous()] {
+      _ = outsider.post_call(Server.publishing.publish(lone_id, seen, :whole, ""))
+      _ = outsider.post_call(Server.characters.add(word_of("同", "same"), ""))
+      _ = outsider.post_call(Server.rounds.open("Again", :middle_chinese, pasted(["同→same"])))
+    }
+  })
+}
+
+fn enter_both(
+  scholar: TestClient,
+  first_id: Str,
+  second_id: Str,
+  spelled: Str,
+  evidence: Evidence,
+) -> Reply {
+  enter(scholar, first_id, spelled, evidence)
+  change = Edit.of(none, some(proposal_of(spelled, evidence)))
+  scholar.post_call(Server.readings.save(second_id, change))
+}
+
+test "a member can't tell that a character is in a round" with scenarios {
+  set_time_limit(5m)
+  two_worlds.run(play, worlds => {
+    (admin, mei) = (signed_in("admin"), joined("mei"))
+    _ = add_character(admin)
+    opening = Server.rounds.open("唐韻", :middle_chinese, pasted(["岡→ridge"]))
+    _ = worlds.secretly(owner: admin, outsiders: [mei, anonymous()], () => admin.post_call(opening))
+    try_to_add([mei, anonymous()])
+  })
+}
+
 // two_worlds can't make up a Chinese character, so its scenes make this call for it.
 fn try_to_add(outsiders: [TestClient]) {
   for outsider in outsiders {
@@ -87,13 +151,15 @@ fn set_up_users(name: Str) -> Customer {
   enter(user, id, "k ang 平")
   _ = editor.send(Server.characters.set_sources(id, Edit.of("", "古郎切")))
   publish_as(editor, id, :whole, "")
-  _ = open_round(editor, ["東→east of {name}"])
+  round_id = open_round(editor, ["東→east of {name}"])
+  editor.send(Server.rounds.close(round_id))
   Customer {
     people: [user],
     staff: [copy admin, copy editor],  // They may see every user's data.
     staff_only: [
       "/_calls/people/*", "/_calls/characters/add", "/_calls/characters/set_sources",
       "/_calls/characters/remove", "/_calls/publishing/publish", "/_calls/rounds/open",
+      "/_calls/rounds/close",
     ],
     refused: [(signed_out, "/_calls/account/me"), (editor, "/_calls/people/*")],
     leavers: [(leaver, admin.new_call(Server.people.set_disabled(leaver_id, true)))],

@@ -1,4 +1,4 @@
-// The one place that looks inside saved readings. main.stet claims who may call it.
+// The one place that looks inside other people's readings. main.stet claims who may call it.
 import server/private_rows { Private }
 import ../share/reading { Ballot }
 import ./state { Names, Proposals, SavedProposal }

@@ -11,11 +11,14 @@ import ./lookalikes
 import ./lookalikes { Lookalikes }
 import ./state { Character, State }
 
+pub data InRound { id: Text, title: Text, is_sealed: Bool }
+
 // All that a character's screen shows.
 pub data Dossier {
   id: Text,
   word: Word,
   sources: Sources,
+  round: InRound?,
   ballots: List<Ballot>?,  // This is none while they're hidden from the viewer.
   lookalikes: List<Lookalikes>,
   own: Proposal?,
@@ -40,6 +43,7 @@ export query one(user: User, db: State, id: Text) -> Dossier {
     id,
     word,
     sources,
+    round: access.round_of(db, user, id).map(((round_id, round)) => InRound { id: round_id, title: round.title, is_sealed: not round.is_closed }),
     ballots,
     lookalikes: lookalikes.find(ballots else []),
     own: access.own_proposal(db, user, id),

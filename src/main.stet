@@ -19,8 +19,9 @@ import ./privacy
 import ./routes
 import ./state { database }
 
-// Every query that shows a saved reading has to get it from access.ballots.
-claim never uses private_rows.read_as except [ballot_box.open]
+// Every query that shows a saved reading has to get it from access.ballots, unless it's the user's
+// own.
+claim never uses private_rows.read_as except [ballot_box.open, access.own_proposal]
 claim never uses ballot_box.open except [access.ballots, state.State.rules]
 
 fn main() {

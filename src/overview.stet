@@ -14,10 +14,12 @@ import ./state { State }
 // A character's latest edition, in brief.
 pub data Published { outcome: Supported?, minority_readings: Int, has_changes_since: Bool }
 
-// `verdict` and `reading_count` are none while the readings are hidden from the viewer.
+// `verdict` is none while the readings are hidden from the viewer. So is `reading_count`, unless
+// it's only a seal that hides them.
 pub data Listed {
   key id: Text,
   word: Word,
+  is_sealed: Bool,
   verdict: Verdict?,
   reading_count: Int?,
   is_unproposed: Bool,  // Whether its parts now give a reading that nobody entered.
@@ -38,6 +40,7 @@ export query list(user: User, db: State) -> Overview {
       row == Listed {
         id: row.id,
         word: row.word,
+        is_sealed: false,
         verdict: none,
         reading_count: none,
         is_unproposed: false,
@@ -59,13 +62,15 @@ fn listed(db: State, user: User, id: Str, word: Word) -> Listed {
   visible = access.ballots(db, user, id)
   ballots = visible else []
   published = access.latest_edition(db, user, id).map(edition => in_brief(edition, ballots))
-  is_unread = not ballots.any(ballot => ballot.scholar_id == user.id)
+  entered_by = access.entered_by(db, user, id)
+  is_unread = not (entered_by else []).has(user.id)
   is_undecided = not ballots.is_empty() and (published?.has_changes_since else true)
   Listed {
     id,
     word,
+    is_sealed: access.round_of(db, user, id) is some((_, round)) and not round.is_closed,
     verdict: visible.map(all => count.verdict(all)),
-    reading_count: visible?.size,
+    reading_count: entered_by?.size,
     is_unproposed: count.assembled(ballots) is some(reading)
       and count.supported(ballots, reading).is_unproposed(),
     published,

@@ -48,6 +48,7 @@ export mutation publish(
   claim succeeds
     == (access.may((old tx).role, :publish)
       and (old db).characters.row(id) is not none
+      and not (old db).is_sealed(id)
       and has_seen_all
       and edition.refusal(entered, choice) is none
       and (count.verdict(entered) is :agreed or says_something(reason))
@@ -55,7 +56,10 @@ export mutation publish(
 
   access.permit(tx.role, :publish)
   _ = access.character(db, user, id)
-  ballots = access.ballots(db, user, id) else panic("an editor sees every reading")
+
+  // This comes before `seen` is compared, or an editor could find a sealed reading by guessing.
+  if db.is_sealed(id) { fail calls.invalid("Its readings are sealed until its round is closed.") }
+  ballots = access.ballots(db, user, id) else panic("an editor sees every unsealed reading")
   edition_count = db.editions.count_under(id)
   seen.check_unchanged(
     Docket { ballots, edition_count },

@@ -58,11 +58,16 @@ export mutation withdraw(user: User, edit db: State, edit tx: Tx, id: Text, seen
 // The names of the scholars who could enter a reading of this character, and haven't.
 export query awaited(user: User, id: Text) -> List<Text> {
   db = database.state()
-  ballots = access.ballots(db, user, id) else return []
+  entered_by = access.entered_by(db, user, id) else return []
+  silent = voter_ids().filter(voter => not entered_by.has(voter))
+  silent.map(voter => Text(account.name_of(db, voter)))
+}
+
+// The scholars who could enter a reading today.
+pub fn voter_ids() -> List<Text> {
   voters = database.members().list().items.filter(member => {
     access.may(member.role, :vote) and not member.disabled and not member.invited
   })
 
-  silent = voters.filter(member => not ballots.any(ballot => ballot.scholar_id == member.id))
-  silent.map(member => Text(account.name_of(db, member.id)))
+  voters.map(member => member.id)
 }

@@ -1,6 +1,6 @@
 // Rounds, in which the group works through many characters for one meeting.
 import calls
-import server/backend { Tx }
+import server/backend { Tx, User }
 import ../share/visible { says_something }
 import ../share/word { Glyph, Meaning, Period, Word }
 import ./access
@@ -41,6 +41,12 @@ export mutation open(
   }
 
   round_id
+}
+
+// Unseals its characters, for good.
+export mutation close(user: User, edit db: State, edit tx: Tx, id: Text) {
+  access.permit(tx.role, :keep_rounds)
+  db.rounds.put(id, Round { ..access.round(db, user, id), is_closed: true })
 }
 
 fn read_joiners(db: State, period: Period, lines: [Line]) -> List<Joiner> {

@@ -121,3 +121,33 @@ pub fn id_of(viewer: TestClient, glyph: Str) -> Text {
 }
 
 pub const east_rhymes: [Str] = ["東→east", "同→same", "弓→bow", "風→wind", "中→middle", "空→empty"]
+
+// An editor called ed, a round of `east_rhymes`, and scholars called s1 to s5.
+pub data Meeting { editor: TestClient, id: Text, scholars: List<TestClient> }
+
+pub fn new_meeting(scholar_count: Size = 5) -> Meeting {
+  editor = joined("ed", :editor)
+  scholars = List.filled_by(scholar_count, i => joined("s{i + 1}", :scholar))
+  Meeting { editor, id: open_round(editor, east_rhymes), scholars }
+}
+
+// Its round is still open. 中's counts differ, 弓 is tied, 風 has no readings, and the rest agree.
+pub fn prepared_meeting() -> Meeting {
+  meeting = new_meeting()
+  meeting.enter_all("東", ["t uwŋ 平", "t uwŋ 平", "t uwŋ 平", "t uwŋ 平", "t uŋ 平"])
+  meeting.enter_all("同", ["d -uwŋ 平"])
+  meeting.enter_all("弓", ["k juwŋ 平", "g iuŋ 去"])
+  meeting.enter_all("中", ["t juwŋ 平", "t juwŋ 平", "ʈ iuŋ 平", "ʈ uwŋ 平", "ʈ juwŋ 去"])
+  meeting.enter_all("空", ["k' uwŋ 平", "k' uwŋ 平", "k’ uwŋ 平"])
+  meeting
+}
+
+fn Meeting.enter_all(self, glyph: Str, entered: [Str]) {
+  id = @character(glyph)
+  for i, spelled in entered { enter(@scholars[i], id, spelled) }
+}
+
+// Returns its id.
+pub fn Meeting.character(self, glyph: Str) -> Text { id_of(@editor, glyph) }
+
+pub fn Meeting.close(self) { @editor.send(Server.rounds.close(@id)) }

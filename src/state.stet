@@ -62,6 +62,12 @@ pub fn State.is_in_use(self, character_id: Str) -> Bool {
   @proposals.count_under(character_id) > 0 or @editions.count_under(character_id) > 0
 }
 
+// Whether this character is in a round that hasn't been closed.
+pub fn State.is_sealed(self, character_id: Str) -> Bool {
+  place = @places.get(character_id) else return false
+  @rounds.get(place.round_id)?.is_closed != true
+}
+
 pub fn State.round_size(self, round_id: Str) -> Int { @places.count_by(it => it.round, round_id) }
 
 pub State is store.Tables
@@ -176,6 +182,17 @@ pub State is saved_state.Stored {
       places.all_changes(before.places, (id, was, _) => { was is none or not characters.has(id) })
 
     tx.guard_rule("a character stays in its round until it's removed", stays_in_round)
+
+    only_closes = rounds.all_changes(before.rounds, (_, was, now) => match (was, now) {
+      (some(earlier), some(later)) => later == Round { ..earlier, is_closed: true }
+      (none, some(opened)) => not opened.is_closed
+      else => true
+    })
+
+    tx.guard_rule("a round begins open, and changes only by closing", only_closes)
+
+    is_unsealed = editions.all_changes(before.editions, (key, _, _) => not after.is_sealed(key.0))
+    tx.guard_rule("a sealed character isn't published", is_unsealed)
   }
 
   // These run after every change too, and on all the rows that another build has saved.

@@ -47,9 +47,17 @@ fn rule_broken_by(user_id: Str, role: Role, make_edit: fn(edit State)) -> Text? 
   before.proposals.insert(("east", "bo"), proposal_by("bo", "t ong 平"))
   for name in ["ann", "bo", "ed"] { before.names.insert(name, name) }
   before.editions.insert(("east", 1), fair_edition())
-  before.rounds.insert("rhymes", rhymes)
-  before.characters.insert("placed", east)
-  before.places.insert("placed", in_rhymes)
+  for (id, round_id) in [("placed", "rhymes"), ("sealed", "next"), ("discussed", "past")] {
+    before.characters.insert(id, east)
+    before.rounds.insert(round_id, Round { ..rhymes, is_closed: round_id == "past" })
+    before.places.insert(id, Place { round_id, position: 0 })
+  }
+
+  for id in ["sealed", "discussed"] {
+    before.proposals.insert((id, "ann"), proposal_by("ann", "t ung 平"))
+    before.proposals.insert((id, "bo"), proposal_by("bo", "t ong 平"))
+  }
+
   var after = copy before, tx = saved_state.fake_tx(user_id, Moment.epoch(), role.rank)
   make_edit(edit after)
   saved_state.run_rules(before, after, edit tx)
@@ -216,4 +224,20 @@ test "a round exists just while it has characters" {
   })
 
   expect emptied == rule
+}
+
+test "a round begins open, and changes only by closing" {
+  (id, round) = each(
+    ("past", rhymes),
+    ("rhymes", Round { ..rhymes, period: :old_chinese }),
+    ("other", Round { ..rhymes, is_closed: true }),
+  )
+  expect rule_broken_by("ed", :editor, db => db.rounds.put(id, round))
+    == "a round begins open, and changes only by closing"
+}
+
+test "a sealed character isn't published" {
+  expect is_allowed("ed", :editor, db => db.editions.put(("discussed", 1), fair_edition()))
+  expect rule_broken_by("ed", :editor, db => db.editions.put(("sealed", 1), fair_edition()))
+    == "a sealed character isn't published"
 }

@@ -29,7 +29,11 @@ pub view Cell(listed: Listed, field: Str) {
     "reading_count" => if listed.reading_count is some(count) {
       <span class="reading-count">"{count}"</span>
     }
-    "verdict" => if listed.verdict is some(verdict) { <VerdictBadge verdict={verdict}/> }
+    "verdict" => if listed.is_sealed {
+      <span class="verdict status">"Sealed"</span>
+    } else if listed.verdict is some(verdict) {
+      <VerdictBadge verdict={verdict}/>
+    }
     else => <span class="publication"><Publication published={listed.published}/></span>
   }
 }

@@ -1,11 +1,12 @@
 // One character, with all that the viewer may see and do about it.
 import calls
 import icons { Icon }
+import locale
 import router
 import widgets/dialog
 import ../../share/changes
 import ../../share/edition { Edition }
-import ../../src/characters { Dossier }
+import ../../src/characters { Dossier, InRound }
 import ../../src/publishing { Docket }
 import ../../src/readings
 import ./ballot_table { BallotTable }
@@ -40,6 +41,8 @@ view CharacterScreen(id: Text) at "/characters/{id}" in Shell {
   if @dossier.may_vote { <OwnReading dossier={@dossier}/> }
   if @dossier.ballots is some(ballots) {
     <Standing ballots={ballots} lookalikes={@dossier.lookalikes} awaited={@awaited}/>
+  } else if @dossier.round is some(round) {
+    <Sealed round={round} awaited={@awaited}/>
   } else {
     <div class="empty">
       <h2>"Still under study"</h2>
@@ -47,6 +50,18 @@ view CharacterScreen(id: Text) at "/characters/{id}" in Shell {
     </div>
   }
   if @dossier.editions.size > 1 { <EarlierEditions editions={@dossier.editions[1..]}/> }
+}
+
+view Sealed(round: InRound, awaited: List<Text>) {
+  <div class="empty sealed">
+    <Icon name={icons.lock}/>
+    <h2>"The readings are sealed"</h2>
+    <p>
+      "Until the round "<b>{round.title}</b>
+      " is closed, each scholar sees only their own, and nothing is counted or published."
+    </p>
+    if not awaited.is_empty() { <p>"Still to hear from {locale.list(awaited)}."</p> }
+  </div>
 }
 
 view EarlierEditions(editions: [Edition]) {

@@ -57,7 +57,8 @@ view ReadingForm(dossier: Dossier, on.close) {
     key={dossier.id}
     on.submit={
       await Server.readings.save(dossier.id, form)
-      toasts.show("Your reading has been counted.", kind: :success)
+      fate = if dossier.round?.is_sealed == true { "saved and sealed" } else { "counted" }
+      toasts.show("Your reading has been {fate}.", kind: :success)
       on.close()
     }
   >
