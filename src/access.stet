@@ -7,6 +7,7 @@ import ../share/edition { Edition }
 import ../share/reading { Ballot, Proposal }
 import ../share/roles
 import ../share/roles { Role }
+import ../share/word { Word }
 import ./ballot_box
 import ./state { Character, Round, State }
 
@@ -103,9 +104,23 @@ pub fn latest_edition(db: State, _user: User, id: Str) -> Edition? {
   db.editions.get((id, db.editions.count_under(id)))?.edition
 }
 
+// They're by id, oldest first.
+pub fn rounds(db: State, user: User) -> List<(Text, Round)> {
+  permit(user.role, :see_rounds)
+  db.rounds.all().to_list()
+}
+
 pub fn round(db: State, user: User, id: Str) -> Round {
   permit(user.role, :see_rounds)
   db.rounds.get(id) else fail calls.not_found("There's no such round.")
+}
+
+// Each of a round's characters, as its id and its word, in the round's order.
+pub fn round_words(db: State, user: User, round_id: Str) -> List<(Text, Word)> {
+  _ = round(db, user, round_id)
+  places = db.places.all_with_key(it => it.round, round_id).to_list()
+  in_order = places.sorted_by(((_, place)) => place.position)
+  in_order.map(((id, _)) => (id, character(db, user, id).word))
 }
 
 // A character's round, with its id. To a member, no character is in one.

@@ -25,6 +25,7 @@ test "each route keeps users apart" with scenarios {
     :shared("/_calls/characters/one"),
     :shared("/_calls/readings/awaited"),
     :shared("/_calls/handbook/*"),
+    :shared("/_calls/round_views/*"),
     :shared_input("/_calls/readings/*", "id"),  // It's a character's id, and not a reading's.
   ])
 }

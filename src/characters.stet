@@ -43,7 +43,11 @@ export query one(user: User, db: State, id: Text) -> Dossier {
     id,
     word,
     sources,
-    round: access.round_of(db, user, id).map(((round_id, round)) => InRound { id: round_id, title: round.title, is_sealed: not round.is_closed }),
+    round: access.round_of(db, user, id).map(((round_id, round)) => InRound {
+      id: round_id,
+      title: round.title,
+      is_sealed: not round.is_closed,
+    }),
     ballots,
     lookalikes: lookalikes.find(ballots else []),
     own: access.own_proposal(db, user, id),

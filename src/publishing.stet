@@ -58,7 +58,10 @@ export mutation publish(
   _ = access.character(db, user, id)
 
   // This comes before `seen` is compared, or an editor could find a sealed reading by guessing.
-  if db.is_sealed(id) { fail calls.invalid("Its readings are sealed until its round is closed.") }
+  if db.is_sealed(id) {
+    fail calls.invalid("Its readings are sealed until its round is closed.")
+  }
+
   ballots = access.ballots(db, user, id) else panic("an editor sees every unsealed reading")
   edition_count = db.editions.count_under(id)
   seen.check_unchanged(

@@ -5,6 +5,7 @@ import ./characters
 import ./main { play }
 import ./overview
 import ./readings
+import ./round_views
 import ./scenes {
   add_character, east_rhymes, enter, id_of, open_round, pasted, proposal_of, study, word_of,
 }
@@ -41,7 +42,7 @@ test "a refusal names every bad line, and nothing is saved" {
         "Line 4: Its first cell isn't one Chinese character.",
         "Line 5: It repeats line 1.",
       ]
-    expect words(ed).size == 6
+    expect words(ed).size == 6 and ed.send(Server.round_views.list()).rounds.size == 1
   })
 }
 
@@ -104,4 +105,18 @@ test "of a word that older data lists twice, the older joins, unless either is i
   expect read_joiners(db, :middle_chinese, lines) == [Joiner.listed("a")]
   db.places.insert("b", Place { round_id: "earlier", position: 0 })
   expect read_joiners(db, :middle_chinese, lines) fails _
+}
+
+test "removing a character takes it out of its round, and an emptied round goes" {
+  play(() => {
+    ed = joined("ed", :editor)
+    _ = add_character(ed, "弓", "bow")  // It's the oldest, but is pasted last.
+    id = open_round(ed, east_rhymes[..3])
+    if each(false, true) { ed.send(Server.rounds.close(id)) }
+    ed.send(Server.characters.remove(id_of(ed, "同")))
+    expect ed.send(Server.round_views.one(id)).characters.map(it => it.word.glyph) == ["東", "弓"]
+    for glyph in ["東", "弓"] { ed.send(Server.characters.remove(id_of(ed, glyph))) }
+    expect ed.send(Server.round_views.list()).rounds.is_empty()
+    expect ed.send(Server.rounds.close(id)) fails e and e.kind is :not_found
+  })
 }

@@ -10,6 +10,7 @@ import ./people
 import ./publishing
 import ./readings
 import ./reset
+import ./round_views
 import ./rounds
 import ./state { database }
 
@@ -30,6 +31,7 @@ pub fn add(edit router: backend.Router) {
   publishing.add_routes(edit router)
   readings.add_routes(edit router)
   reset.add_routes(edit router)
+  round_views.add_routes(edit router)
   rounds.add_routes(edit router)
   backend.add_sign_out(edit router, database)
   router.background(() => account_mail.send_links(database))

@@ -151,3 +151,4 @@ fn Meeting.enter_all(self, glyph: Str, entered: [Str]) {
 pub fn Meeting.character(self, glyph: Str) -> Text { id_of(@editor, glyph) }
 
 pub fn Meeting.close(self) { @editor.send(Server.rounds.close(@id)) }
+pub fn Meeting.address(self) -> Text { "/rounds/{@id}" }

@@ -9,6 +9,8 @@ import ./characters_screen
 import ./handbook_screen
 import ./people_screen
 import ./reset_screens
+import ./round_screen
+import ./rounds_screen
 import ./welcome { Welcome }
 
 // The page's settings, which an ordinary app leaves as they are.

@@ -1,7 +1,7 @@
 // The columns of the list of characters.
 import extra/data_table { Column, FilterOption, column }
 import ../../share/count { Verdict }
-import ../../share/word { Period }
+import ../../share/word { Period, Word }
 import ../../src/overview { Listed, Published }
 import ./glyph { Glyph }
 import ./syllable { Outcome }
@@ -19,12 +19,7 @@ pub fn columns() -> List<Column> {
 
 pub view Cell(listed: Listed, field: Str) {
   match field {
-    "word.meaning" => {
-      <a class="row-link headword" href="/characters/{listed.id}">
-        <Glyph text={listed.word.glyph}/>
-        <span class="meaning">{listed.word.meaning}</span>
-      </a>
-    }
+    "word.meaning" => <Headword id={listed.id} word={listed.word}/>
     "word.period" => "{listed.word.period.label}"
     "reading_count" => if listed.reading_count is some(count) {
       <span class="reading-count">"{count}"</span>
@@ -36,6 +31,14 @@ pub view Cell(listed: Listed, field: Str) {
     }
     else => <span class="publication"><Publication published={listed.published}/></span>
   }
+}
+
+// In a table, this makes the whole row a link to the character's screen.
+pub view Headword(id: Str, word: Word) {
+  <a class="row-link headword" href="/characters/{id}">
+    <Glyph text={word.glyph}/>
+    <span class="meaning">{word.meaning}</span>
+  </a>
 }
 
 view VerdictBadge(verdict: Verdict) {

@@ -25,12 +25,7 @@ pub view NewCharacterDialog(on.close) {
         autocomplete="off"
       />
       <Field label="Meaning" name="meaning" required autocomplete="off"/>
-      <label>
-        "Period to reconstruct"
-        <select name="period">
-          for period in Period.all key period { <option value={period}>{period.label}</option> }
-        </select>
-      </label>
+      <PeriodField/>
       <label>
         "Sources"
         <textarea name="sources"></textarea>
@@ -43,6 +38,15 @@ pub view NewCharacterDialog(on.close) {
       </footer>
     </form>
   </FormDialog>
+}
+
+pub view PeriodField() {
+  <label>
+    "Period to reconstruct"
+    <select name="period">
+      for period in Period.all key period { <option value={period}>{period.label}</option> }
+    </select>
+  </label>
 }
 
 pub view SourcesDialog(dossier: Dossier, on.close) {

@@ -26,7 +26,10 @@ view CharacterScreen(id: Text) at "/characters/{id}" in Shell {
   <header class="masthead">
     <Glyph text={@dossier.word.glyph} is_large={true}/>
     <hgroup>
-      <p class="eyebrow">{@dossier.word.period.label}</p>
+      <p class="eyebrow">
+        {@dossier.word.period.label}
+        if @dossier.round is some(round) { " · "<a href="/rounds/{round.id}">{round.title}</a> }
+      </p>
       <h1>{@dossier.word.meaning}</h1>
       <p class="prose">{@dossier.sources}</p>
     </hgroup>

@@ -36,6 +36,11 @@ pub view Shell(children: view()) in Layout {
         <a href="/" aria-current={if @section == "characters" { "page" }}>
           <Icon name={icons.languages}/>"Characters"
         </a>
+        if @me.role is not :member {
+          <a href="/rounds" aria-current={if @section == "rounds" { "page" }}>
+            <Icon name={icons.list_checks}/>"Rounds"
+          </a>
+        }
         <a href="/handbook" aria-current={if @section == "handbook" { "page" }}>
           <Icon name={icons.book_open}/>"Handbook"
         </a>
