@@ -11,8 +11,9 @@ import ./people { invited }
 import ./publishing { Docket }
 import ./readings
 import ./rounds
+import ./worksheet
 import ./scenes {
-  add_character, enter, id_of, open_round, pasted, proposal_of, publish_as, word_of,
+  Meeting, add_character, enter, id_of, open_round, pasted, proposal_of, publish_as, typed, word_of,
 }
 
 // This finds each export by itself, and fails if a user can see or change what's another's, or use
@@ -26,7 +27,8 @@ test "each route keeps users apart" with scenarios {
     :shared("/_calls/readings/awaited"),
     :shared("/_calls/handbook/*"),
     :shared("/_calls/round_views/*"),
-    :shared_input("/_calls/readings/*", "id"),  // It's a character's id, and not a reading's.
+    :shared_input("/_calls/readings/*", "id"),   // It's a character's id, and not a reading's.
+    :shared_input("/_calls/worksheet/*", "id"),  // It's a round's id.
   ])
 }
 
@@ -153,7 +155,10 @@ fn set_up_users(name: Str) -> Customer {
   _ = editor.send(Server.characters.set_sources(id, Edit.of("", "古郎切")))
   publish_as(editor, id, :whole, "")
   round_id = open_round(editor, ["東→east of {name}"])
-  editor.send(Server.rounds.close(round_id))
+  meeting = Meeting { editor, id: round_id, scholars: [user] }
+  _ = user.send(Server.worksheet.read_paste(round_id, pasted(["東→east of {name}→t→uŋ→平"])))
+  user.send(meeting.saving([("東", typed("t|uŋ|平|{name} says so"))]))
+  meeting.close()
   Customer {
     people: [user],
     staff: [copy admin, copy editor],  // They may see every user's data.

@@ -55,13 +55,9 @@ fn read_joiners(db: State, period: Period, lines: [Line]) -> List<Joiner> {
   }
 
   listed = listed_ids(db, period)
-  var first_lines = Map<WordLook, Int>()
   paste.read_all(lines, line => {
     word = read_word(line, period)
-    look = look_of_word(word.glyph, word.meaning)
-    if first_lines.get(look) is some(first) { fail BadLine { why: "It repeats line {first}." } }
-    first_lines[look] = line.number
-    ids = listed.get(look) else []
+    ids = listed.get(look_of_word(word.glyph, word.meaning)) else []
     for id in ids {
       if why_taken(db, id) is some(why) { fail BadLine { why: "{word.named()} {why}." } }
     }

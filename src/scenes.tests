@@ -2,6 +2,7 @@
 import calls { Edit, Seen }
 import test_tabs { BrowserTab }
 import server/scenarios { TestClient }
+import ../share/cells { Cells }
 import ../share/count { reading_of }
 import ../share/edition { Choice, Edition, Reason }
 import ../share/reading { Evidence, Proposal }
@@ -12,6 +13,7 @@ import ./overview
 import ./publishing { Docket }
 import ./readings
 import ./rounds
+import ./worksheet { TypedRow }
 
 pub fn word_of(glyph: Glyph = "岡", meaning: Meaning = "ridge") -> Word {
   Word { glyph, meaning, period: :middle_chinese }
@@ -152,3 +154,22 @@ pub fn Meeting.character(self, glyph: Str) -> Text { id_of(@editor, glyph) }
 
 pub fn Meeting.close(self) { @editor.send(Server.rounds.close(@id)) }
 pub fn Meeting.address(self) -> Text { "/rounds/{@id}" }
+
+// A worksheet's row, whose cells are written as in "t|uwŋ|平|德紅切".
+pub fn typed(cells: Str, was: Proposal? = none) -> TypedRow {
+  [initial, final, tone, evidence] = cells.split('|').list() else panic("a row has four cells")
+  TypedRow { was, cells: Cells { initial, final, tone, evidence } }
+}
+
+// What this scholar has saved in the round, as in "東 t uwŋ 平 德紅切".
+pub fn Meeting.saved_by(self, scholar: TestClient) -> List<Text> {
+  scholar.send(Server.worksheet.sheet(@id)).rows.filter_map(row => {
+    own = try row.own
+    Text("{row.word.glyph} {own.reading.spelled()} {own.evidence}".trim())
+  })
+}
+
+// The call that saves these rows, which are given by their written forms.
+pub fn Meeting.saving(self, rows: [(Str, TypedRow)]) -> calls.ExportCall<()> {
+  Server.worksheet.save(@id, Map.of(rows, ((glyph, row)) => (@character(glyph), row)))
+}

@@ -1,0 +1,105 @@
+// A scholar's own readings of a whole round.
+import calls { CallError, Edit }
+import server/backend { Tx, User }
+import ../share/cells { Cells }
+import ../share/reading { Evidence, Part, Proposal, Reading, Slot }
+import ../share/word { Word }
+import ./access
+import ./look { look_of_word }
+import ./paste
+import ./paste { BadLine }
+import ./readings
+import ./state { State }
+
+pub data SavedRow { key id: Text, word: Word, own: Proposal? }
+pub data Sheet { title: Text, is_sealed: Bool, rows: List<SavedRow> }
+
+export query sheet(user: User, db: State, id: Text) -> Sheet {
+  access.permit(user.role, :vote)
+  round = access.round(db, user, id)
+  rows = access.round_words(db, user, id).map(((character_id, word)) => SavedRow {
+    id: character_id,
+    word,
+    own: access.own_proposal(db, user, character_id),
+  })
+
+  Sheet { title: round.title, is_sealed: not round.is_closed, rows }
+}
+
+// `was` is the saved reading as the scholar last saw it.
+pub data TypedRow { was: Proposal?, cells: Cells }
+
+// `rows` is by character id. A refusal has a problem for each bad row, whose field is that id. It
+// ends the transaction, so the good rows aren't saved either.
+export mutation save(user: User, edit db: State, edit tx: Tx, id: Text, rows: Map<Text, TypedRow>) {
+  access.permit(tx.role, :vote)
+  var problems = List<CallError>()
+  for character_id, row in rows {
+    if row.cells.is_empty() { continue }
+    save_row(user, edit db, edit tx, id, character_id, row) catch CallError(refusal) {
+      problems.push(calls.invalid(refusal.message, field: character_id))
+    }
+  }
+
+  if not problems.is_empty() { fail calls.invalid_fields(problems) }
+}
+
+// This goes through the mutation for one character, so it can't save what that would refuse.
+fn save_row(user: User, edit db: State, edit tx: Tx, round_id: Str, id: Text, row: TypedRow) {
+  if db.places.get(id)?.round_id != round_id {
+    fail calls.invalid(
+      "This character is no longer in the round. Clear its row to save the others."
+    )
+  }
+
+  if access.own_proposal(db, user, id) != row.was {
+    fail calls.invalid("This was changed elsewhere meanwhile.")
+  }
+
+  _ = readings.save(user, edit db, edit tx, id, Edit.of(row.was, some(proposal_in(row.cells))))
+}
+
+fn proposal_in(cells: Cells) -> Proposal {
+  reading = Reading {
+    initial: part_in(cells, :initial),
+    final: part_in(cells, :final),
+    tone: part_in(cells, :tone),
+  }
+
+  evidence =
+    Evidence.of(cells.evidence) else fail calls.invalid("Keep the evidence to 600 characters.")
+  Proposal { reading, evidence }
+}
+
+fn part_in(cells: Cells, slot: Slot) -> Part {
+  Part.of(cells.part(slot)) else fail calls.invalid(
+    "The {slot.name} needs 1 to 24 characters, with no spaces. Write ∅ if there's none."
+  )
+}
+
+// What a pasted line puts in a row. `evidence` is none if the line has no cell for it.
+pub data Filling { id: Text, initial: Text, final: Text, tone: Text, evidence: Text? }
+
+// This saves nothing. It's on the server since words are compared by Unicode's tables.
+export query read_paste(user: User, db: State, id: Text, pasted: Text) -> List<Filling> {
+  access.permit(user.role, :vote)
+  ids = Map.of(access.round_words(db, user, id), ((character_id, word)) => {
+    (look_of_word(word.glyph, word.meaning), character_id)
+  })
+
+  paste.read_all(paste.lines(pasted), line => {
+    cells = line.cells
+    if cells.size is not 5 | 6 {
+      fail BadLine { why: "It needs 5 or 6 cells, but has {cells.size}." }
+    }
+
+    Filling {
+      id: ids.get(look_of_word(cells[0], cells[1]))
+        else fail BadLine { why: "Its word has no row in this round." },
+      initial: cells[2],
+      final: cells[3],
+      tone: cells[4],
+      evidence: cells.get(5),
+    }
+  })
+}
