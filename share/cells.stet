@@ -10,7 +10,7 @@ pub fn Cells.showing(saved: Proposal?) -> Cells {
 
 pub fn Cells.is_empty(self) -> Bool { self == Cells {} }
 
-pub fn Cells.part(self, slot: Slot) -> Text {
+pub fn Cells.part(self, slot: Slot) -> edit Text {
   match slot {
     :initial => @initial
     :final => @final

@@ -12,6 +12,7 @@ import ./reset_screens
 import ./round_screen
 import ./rounds_screen
 import ./welcome { Welcome }
+import ./worksheet_screen
 
 // The page's settings, which an ordinary app leaves as they are.
 const config = site.Config {}

@@ -63,7 +63,7 @@ view PartField(slot: Slot, edit part: Draft<Part>, ballots: List<Ballot>) {
 }
 
 // Tab stops at just one key, and the arrows move among them.
-view SymbolKeys(slot: Slot, on.press: Text) {
+pub view SymbolKeys(slot: Slot, on.press: Text) {
   live keys = symbols(slot).split(' ').list().map(symbol => Text(symbol))
 
   fn move_from(at: Size, move: list_keys.Move) {

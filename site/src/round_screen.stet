@@ -20,6 +20,11 @@ view RoundScreen(id: Text) at "/rounds/{id}" in Shell {
       <h1 class="prose" lang="zh-Hant-TW">{@round.title}</h1>
     </hgroup>
     <div class="row screen-only">
+      if @round.may_vote {
+        <a class="button primary" href="/rounds/{id}/worksheet">
+          <Icon name={icons.pencil}/>"Your worksheet"
+        </a>
+      }
       if @round.may_keep and not @round.is_closed { <CloseButton id={id}/> }
     </div>
   </header>
