@@ -27,6 +27,7 @@ test "each route keeps users apart" with scenarios {
     :shared("/_calls/readings/awaited"),
     :shared("/_calls/handbook/*"),
     :shared("/_calls/round_views/*"),
+    :shared("/_calls/agenda/items"),
     :shared_input("/_calls/readings/*", "id"),   // It's a character's id, and not a reading's.
     :shared_input("/_calls/worksheet/*", "id"),  // It's a round's id.
   ])

@@ -1,11 +1,14 @@
 // Finds parts that may be one sound spelled two ways. They're still counted apart, and this only
 // lets the scholars notice.
+import fields
 import ../share/count
 import ../share/plurality { ranked }
 import ../share/reading { Ballot, Slot }
 import ./look { look_of }
 
 pub data Lookalikes { slot: Slot, spellings: List<Text> }
+
+pub Lookalikes is fields.Fields
 
 pub fn find(ballots: [Ballot]) -> List<Lookalikes> {
   Slot.all.flat_map(slot => {

@@ -41,7 +41,7 @@ pub view Headword(id: Str, word: Word) {
   </a>
 }
 
-view VerdictBadge(verdict: Verdict) {
+pub view VerdictBadge(verdict: Verdict) {
   match verdict {
     :no_readings => <span class="verdict muted">"None yet"</span>
     :agreed => <span class="verdict status success">"Agree"</span>

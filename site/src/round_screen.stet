@@ -1,15 +1,18 @@
-// One round, with each scholar's progress.
+// One round, with each scholar's progress. Once it's closed, this is the meeting's agenda.
 import icons { Icon }
 import locale
 import extra/data_table { Query, column }
 import widgets/dialog
+import ../../src/agenda
 import ../../src/round_views { RoundView, Turnout }
 import ../../src/rounds
+import ./agenda_table { AgendaTable }
 import ./character_cells { Headword }
 import ./layout { Shell }
 
 view RoundScreen(id: Text) at "/rounds/{id}" in Shell {
   live round = await Server.round_views.one(id)
+  live items = await Server.agenda.items(id)
 
   <title>{@round.title}</title>
   <header class="masthead">
@@ -34,7 +37,11 @@ view RoundScreen(id: Text) at "/rounds/{id}" in Shell {
     </p>
   }
   <ProgressList round={@round}/>
-  <TurnoutTable characters={@round.characters}/>
+  if @items.is_empty() {
+    <TurnoutTable characters={@round.characters}/>
+  } else {
+    <section><h2>"Agenda"</h2><AgendaTable items={@items}/></section>
+  }
 }
 
 view CloseButton(id: Str) {

@@ -34,7 +34,7 @@ pub view Standing(ballots: List<Ballot>, lookalikes: List<Lookalikes>, awaited: 
 }
 
 // Two spellings may be drawn just the same, so this says who wrote each.
-view LookalikeWarning(alike: Lookalikes, ballots: List<Ballot>) {
+pub view LookalikeWarning(alike: Lookalikes, ballots: List<Ballot>) {
   live credited = alike.spellings.map(spelling => {
     writers = ballots.filter(ballot => ballot.reading.part(alike.slot) == spelling)
     "“{spelling}” ({writers.map(ballot => ballot.scholar).join(", ")})"

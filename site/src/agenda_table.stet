@@ -1,0 +1,63 @@
+// A closed round's characters, with what each count gives today.
+import extra/data_table { Query, column }
+import ../../share/count
+import ../../share/edition { Method }
+import ../../share/reading { Ballot, Reading }
+import ../../src/agenda { Item }
+import ./character_cells { Headword, VerdictBadge }
+import ./standing { LookalikeWarning }
+import ./syllable { Outcome }
+
+pub view AgendaTable(items: List<Item>) {
+  live columns = [
+    column("word.meaning", "Character", sortable: false, cell_class: "wrap"),
+    column("verdict", "Counts today", width: 230, cell_class: "wrap", has_data: false),
+    column("whole", Method.whole.title, cell_class: "wrap", has_data: false),
+    column("in_parts", Method.in_parts.title, cell_class: "wrap", has_data: false),
+    column("publication", "Standing", width: 120, has_data: false),
+  ]
+  live table = data_table.table(items, item => item.id, @columns, Query { page_size: items.size })
+
+  <data_table.Table table={@table} label="Agenda">
+    view cell(item, field) {
+      match field {
+        "word.meaning" => <Headword id={item.id} word={item.word}/>
+        "verdict" => {
+          <div>
+            <VerdictBadge verdict={count.verdict(item.ballots)}/>
+            for i, alike in item.lookalikes key i {
+              <LookalikeWarning alike={alike} ballots={item.ballots}/>
+            }
+          </div>
+        }
+        "whole" => <Counted
+          method={:whole}
+          found={count.whole(item.ballots)}
+          ballots={item.ballots}
+        />
+        "in_parts" => <Counted
+          method={:in_parts}
+          found={count.assembled(item.ballots)}
+          ballots={item.ballots}
+        />
+        else => if item.is_published {
+          <span class="publication">"Published"</span>
+        } else {
+          <span class="publication muted">"Under study"</span>
+        }
+      }
+    }
+  </data_table.Table>
+}
+
+view Counted(method: Method, found: Reading?, ballots: List<Ballot>) {
+  <p class="counted counted-{method.name}">
+    if found is some(reading) {
+      <Outcome supported={count.supported(ballots, reading)}/>
+    } else if ballots.is_empty() {
+      <span class="muted">"No readings"</span>
+    } else {
+      <i>{method.tie_notice(ballots)}</i>
+    }
+  </p>
+}
