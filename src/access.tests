@@ -154,19 +154,21 @@ fn set_up_users(name: Str) -> Customer {
   user.send(Server.readings.withdraw(id, Seen.of(proposal_of("k ang 平"))))
   enter(user, id, "k ang 平")
   _ = editor.send(Server.characters.set_sources(id, Edit.of("", "古郎切")))
-  publish_as(editor, id, :whole, "")
   round_id = open_round(editor, ["東→east of {name}"])
   meeting = Meeting { editor, id: round_id, scholars: [user] }
   _ = user.send(Server.worksheet.read_paste(round_id, pasted(["東→east of {name}→t→uŋ→平"])))
   user.send(meeting.saving([("東", typed("t|uŋ|平|{name} says so"))]))
   meeting.close()
+  publishing_together = meeting.publishing(["東"])
+  publish_as(editor, id, :whole, "")
+  editor.send(publishing_together)
   Customer {
     people: [user],
     staff: [copy admin, copy editor],  // They may see every user's data.
     staff_only: [
       "/_calls/people/*", "/_calls/characters/add", "/_calls/characters/set_sources",
       "/_calls/characters/remove", "/_calls/publishing/publish", "/_calls/rounds/open",
-      "/_calls/rounds/close",
+      "/_calls/rounds/close", "/_calls/agenda/publish_together",
     ],
     refused: [(signed_out, "/_calls/account/me"), (editor, "/_calls/people/*")],
     leavers: [(leaver, admin.new_call(Server.people.set_disabled(leaver_id, true)))],

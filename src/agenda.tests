@@ -1,7 +1,11 @@
 import test_tabs { css }
 import server/scenarios { wait }
+import ../share/count { ballots_of }
+import ./account { joined, signed_in }
+import ./characters
 import ./main { play }
-import ./scenes { enter, prepared_meeting, publish_as }
+import ./rounds
+import ./scenes { enter, open_round, prepared_meeting, publish_as }
 
 with scenarios, test_tabs
 
@@ -39,4 +43,103 @@ test "the agenda has differing counts, ties, agreements and then the unread, as 
     tab.click(css("tr:first-child a"))
     expect tab.address() == "/characters/{meeting.character("中")}"
   })
+}
+
+test "new evidence for a ticked character stops them all once, and that character is named" {
+  set_time_limit(2m)
+  play(() => {
+    meeting = prepared_meeting()
+    meeting.close()
+    (tab, east) = (meeting.editor.open_tab(meeting.address()), meeting.character("東"))
+    tab.click("Publish together")
+    expect tab.texts(css(".offer :is(.hanzi, .outcome, .camp)")) == [
+      "東", "t uwŋ 平 Entered by 4 of 5 scholars", "t uŋ 平 s5",
+      "同", "d -uwŋ 平 Entered by 1 of 1 scholar",
+      "空", "k' uwŋ 平 Entered by 2 of 3 scholars", "k’ uwŋ 平 s3",
+    ]
+    tab.click("Publish 同 same")
+    enter(meeting.scholars[4], east, "t uŋ 平", "Min dialects")
+    enter(meeting.scholars[0], meeting.character("同"), "d uwŋ 平")
+    wait(each(0s, 15s))  // The page may or may not have heard of it.
+    tab.click("Publish")
+    expect tab.has_text(css(".form-error"), "since 東 “east” changed") and meeting.published() == ""
+    expect tab.texts(css(".offer:has(.badge) li")) == ["s5 Min dialects"]
+    tab.click("Publish")
+    expect meeting.published() == "東空" and not tab.is_visible("Cancel")
+
+    mei = joined("mei")
+    members_tab = mei.open_tab("/characters/{east}")
+    expect members_tab.is_visible("Edition 1 · Both counts agree")
+    expect members_tab.texts(css(".camp, blockquote")) == ["t uŋ 平 s5 Min dialects"]
+    for glyph in ["同", "弓", "中"] {
+      expect mei.send(Server.characters.one(meeting.character(glyph))).ballots is none
+    }
+  })
+}
+
+test "a character that leaves the list is named, and one that joins it isn't ticked" {
+  set_time_limit(2m)
+  play(() => {
+    meeting = prepared_meeting()
+    meeting.close()
+    tab = signed_in("admin").open_tab(meeting.address())
+    tab.click("Publish together")
+    publish_as(meeting.editor, meeting.character("東"), :whole, "A comment.")
+    enter(meeting.scholars[1], meeting.character("同"), "d uŋ 平")
+    enter(meeting.scholars[1], meeting.character("風"), "p uŋ 平")
+    wait(each(0s, 15s))
+    tab.click("Publish")
+    expect tab.has_text(css(".form-error"), "since 東 “east” and 同 “same” changed")
+    expect tab.texts(css(".offer .hanzi")) == ["風", "空"] and meeting.published() == "東"
+    tab.click("Publish")
+    expect meeting.published() == "東空"
+  })
+}
+
+test "only an editor publishes together, and one character that doesn't agree undoes the others" {
+  play(() => {
+    meeting = prepared_meeting()
+    meeting.close()
+    for other in [meeting.scholars[0], joined("mei")] {
+      expect other.send(meeting.publishing(["東"])) fails e and e.kind is :forbidden
+    }
+
+    for glyph in ["中", "弓", "風"] {
+      expect meeting.editor.send(meeting.publishing(["東", glyph])) fails e and e.kind is :invalid
+    }
+
+    expect meeting.published() == ""
+  })
+}
+
+test "guessing a sealed fingerprint tells nothing, even through another round that's closed" {
+  play(() => {
+    meeting = prepared_meeting()
+    (ed, closed_id) = (meeting.editor, open_round(meeting.editor, ["江→river"]))
+    ed.send(Server.rounds.close(closed_id))
+    for round_id in [meeting.id, closed_id] {
+      refusals = ballots_of(["d -uwŋ 平", "t uŋ 去"]).map(ballot => {
+        scholar_id = meeting.scholars[0].send(Server.account.me()).id
+        guess = fingerprint([Ballot { ..ballot, scholar_id, scholar: "s1" }])
+        ticked = Map.of([meeting.character("同")], id => (id, guess))
+        ed.send(Server.agenda.publish_together(round_id, ticked)) catch e { return e.message }
+        panic("it was published")
+      })
+
+      expect refusals[0] == refusals[1]
+    }
+  })
+}
+
+test "a fingerprint changes with anything in the ballots" {
+  [usual, other] = ballots_of(["k jang 平", "k jang 平"]) else panic("there are two")
+  respelled = ballots_of(["kj ang 平", "g jang 平", "k jeng 平", "k jang 上"])
+  variants = respelled.map(it => Ballot { ..usual, reading: it.reading }) + [
+    usual,
+    Ballot { ..usual, scholar_id: "x" },
+    Ballot { ..usual, scholar: "x" },
+    Ballot { ..usual, evidence: "x" },
+  ]
+  prints = variants.map(it => fingerprint([other, it])) + [fingerprint([other]), fingerprint([])]
+  expect Set.of(prints).size == 10
 }

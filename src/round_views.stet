@@ -40,6 +40,7 @@ pub data RoundView {
   characters: List<Turnout>,
   progress: List<Progress>,
   may_vote: Bool,
+  may_publish: Bool,
   may_keep: Bool,
 }
 
@@ -66,6 +67,7 @@ export query one(user: User, id: Text) -> RoundView {
       entered: entered.get(scholar_id) else 0,
     }),
     may_vote: access.may(user.role, :vote),
+    may_publish: access.may(user.role, :publish),
     may_keep: access.may(user.role, :keep_rounds),
   }
 }

@@ -8,6 +8,7 @@ import ../share/edition { Choice, Edition, Reason }
 import ../share/reading { Evidence, Proposal }
 import ../share/word { Glyph, Meaning, Word }
 import ./account { joined }
+import ./agenda
 import ./characters
 import ./overview
 import ./publishing { Docket }
@@ -172,4 +173,17 @@ pub fn Meeting.saved_by(self, scholar: TestClient) -> List<Text> {
 // The call that saves these rows, which are given by their written forms.
 pub fn Meeting.saving(self, rows: [(Str, TypedRow)]) -> calls.ExportCall<()> {
   Server.worksheet.save(@id, Map.of(rows, ((glyph, row)) => (@character(glyph), row)))
+}
+
+// The call that publishes these characters together, as they stand now.
+pub fn Meeting.publishing(self, glyphs: [Str]) -> calls.ExportCall<()> {
+  items = @editor.send(Server.agenda.items(@id))
+  ticked = glyphs.flat_map(glyph => items.filter(item => item.word.glyph == glyph))
+  Server.agenda.publish_together(@id, Map.of(ticked, item => (item.id, item.fingerprint)))
+}
+
+// The written forms of the characters that have an edition, from the oldest.
+pub fn Meeting.published(self) -> Text {
+  all = @editor.send(Server.overview.list()).characters.reversed()
+  all.filter(listed => listed.published is not none).map(listed => Text(listed.word.glyph)).join("")
 }

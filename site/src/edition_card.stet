@@ -19,9 +19,6 @@ pub view EditionCard(edition: Edition, since: List<Change> = []) {
 }
 
 view Decision(edition: Edition) {
-  live supporters = edition.ballots.filter(ballot => edition.reading == ballot.reading)
-  live argued = @supporters.filter(ballot => says_something(ballot.evidence))
-
   <div class="decision">
     <h3 class="eyebrow">"Edition {edition.number} · {edition.basis()}"</h3>
     if edition.reading is some(reading) {
@@ -29,16 +26,23 @@ view Decision(edition: Edition) {
     } else {
       <Unresolved why="No reading is published"/>
     }
-    if not @supporters.is_empty() {
-      <p class="supporters">{locale.list(@supporters.map(ballot => ballot.scholar))}</p>
-    }
-    if not @argued.is_empty() { <Scholars ballots={@argued}/> }
+    <Supporters ballots={edition.ballots} published={edition.reading}/>
     if edition.has_reason() { <blockquote class="prose">{edition.reason}</blockquote> }
     <p class="muted signature">
       "Published by {edition.editor} on {locale.moment_date(edition.published_at)}"
     </p>
     for other in edition.other_counts() { <OtherResult other={other} ballots={edition.ballots}/> }
   </div>
+}
+
+pub view Supporters(ballots: List<Ballot>, published: Reading?) {
+  live supporters = ballots.filter(ballot => published == ballot.reading)
+  live argued = @supporters.filter(ballot => says_something(ballot.evidence))
+
+  if not @supporters.is_empty() {
+    <p class="supporters">{locale.list(@supporters.map(ballot => ballot.scholar))}</p>
+  }
+  if not @argued.is_empty() { <Scholars ballots={@argued}/> }
 }
 
 view OtherResult(other: OtherCount, ballots: List<Ballot>) {

@@ -3,12 +3,13 @@ import icons { Icon }
 import locale
 import extra/data_table { Query, column }
 import widgets/dialog
-import ../../src/agenda
+import ../../src/agenda { Item }
 import ../../src/round_views { RoundView, Turnout }
 import ../../src/rounds
 import ./agenda_table { AgendaTable }
 import ./character_cells { Headword }
 import ./layout { Shell }
+import ./publish_together { PublishTogetherDialog, offers }
 
 view RoundScreen(id: Text) at "/rounds/{id}" in Shell {
   live round = await Server.round_views.one(id)
@@ -29,6 +30,9 @@ view RoundScreen(id: Text) at "/rounds/{id}" in Shell {
         </a>
       }
       if @round.may_keep and not @round.is_closed { <CloseButton id={id}/> }
+      if @round.may_publish and @round.is_closed {
+        <PublishButton id={id} offered={offers(@items)}/>
+      }
     </div>
   </header>
   if not @round.is_closed {
@@ -70,6 +74,17 @@ view CloseButton(id: Str) {
   <button class="primary" on.click={close()}>
     <Icon name={icons.lock_open}/>"Close the round"
   </button>
+}
+
+view PublishButton(id: Str, offered: List<Item>) {
+  var is_open = false
+
+  <button class="primary" disabled={offered.is_empty()} on.click={@is_open = true}>
+    <Icon name={icons.stamp}/>"Publish together"
+  </button>
+  if @is_open {
+    <PublishTogetherDialog id={id} offered={offered} on.close={@is_open = false}/>
+  }
 }
 
 view ProgressList(round: RoundView) {
