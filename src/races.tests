@@ -5,9 +5,14 @@ import server/scenarios { kill, start }
 import ./account { joined }
 import ./characters
 import ./main { play }
+import ./overview
 import ./publishing
 import ./readings
-import ./scenes { docket, paradox, proposal_of, spellings, study }
+import ./round_views
+import ./rounds
+import ./scenes {
+  docket, east_rhymes, new_meeting, paradox, pasted, proposal_of, spellings, study, typed,
+}
 
 with scenarios
 
@@ -95,5 +100,102 @@ test "an edition is saved whole and once, even if the server crashes or its disk
     kill()
     start([])
     expect group.editions().map(edition => edition.ballots) == [seen.ballots]
+  })
+}
+
+test "scholars who save their worksheets at once, as the round is closed, are all counted" {
+  set_time_limit(3m)
+  play(() => {
+    meeting = new_meeting(3)
+    saving = meeting.saving([("東", typed("t|uŋ|平|")), ("同", typed("d|uŋ|平|"))])
+    simulate(only: [], () => {
+      replies = tasks.map_index(4, i => match i {
+        3 => meeting.editor.post_call(Server.rounds.close(meeting.id))
+        else => meeting.scholars[i].post_call(saving)
+      })
+
+      expect replies.all(reply => reply.status() == 200)
+    })
+
+    round = meeting.editor.send(Server.round_views.one(meeting.id))
+    expect round.is_closed and round.progress.map(it => it.entered) == [2, 2, 2]
+  })
+}
+
+test "a round that races a first reading of its word seals it, or else adds nothing" {
+  set_time_limit(2m)
+  play(() => {
+    (group, ann) = (study([]), joined("ann", :scholar))
+    entering = Server.readings.save(group.id, Edit.of(none, some(proposal_of("k ang 平"))))
+    opening = Server.rounds.open("唐韻", :middle_chinese, pasted(["光→light", "岡→ridge"]))
+    replies = simulate(only: [], () => tasks.map_index(2, i => match i {
+      0 => ann.post_call(entering)
+      else => group.editor.post_call(opening)
+    }))
+
+    seals = group.editor.send(Server.overview.list()).characters.map(it => it.is_sealed)
+    expect replies[0].status() == 200
+    if replies[1].status() == 200 {
+      expect seals == [true, true]
+    } else {
+      expect seals == [false] and replies[1].contains("already has a reading")
+    }
+  })
+}
+
+test "publishing together, as a worksheet is saved, publishes all that the editor saw or nothing" {
+  set_time_limit(2m)
+  play(() => {
+    meeting = new_meeting(1)
+    s1 = meeting.scholars[0]
+    s1.send(meeting.saving([("東", typed("t|uŋ|平|")), ("同", typed("d|uŋ|平|"))]))
+    meeting.close()
+    together = meeting.publishing(["東", "同"])
+    saving = meeting.saving([("同", typed("d|uwŋ|平|", was: proposal_of("d uŋ 平")))])
+    replies = simulate(only: [], () => tasks.map_index(2, i => match i {
+      0 => s1.post_call(saving)
+      else => meeting.editor.post_call(together)
+    }))
+
+    expect meeting.saved_by(s1) == ["東 t uŋ 平", "同 d uwŋ 平"]
+    if replies[1].status() == 200 {
+      editions = s1.send(Server.characters.one(meeting.character("同"))).editions
+      expect meeting.published() == "東同" and editions[0].reading?.spelled() == "d uŋ 平"
+    } else {
+      expect meeting.published() == "" and replies[1].contains("同 “same” has changed")
+    }
+  })
+}
+
+type RoundStep = opening | saving | publishing
+
+test "a round's changes are saved whole or not at all, even if the server crashes or its disk fails" {
+  set_time_limit(10m)
+  step = each(RoundStep.opening, RoundStep.saving, RoundStep.publishing)
+  play(() => {
+    meeting = new_meeting(1)
+    saving = meeting.saving([("東", typed("t|uŋ|平|")), ("同", typed("d|uŋ|平|"))])
+    if step is :publishing {
+      meeting.scholars[0].send(saving)
+      meeting.close()
+    }
+
+    opening = Server.rounds.open("東部", :old_chinese, pasted(east_rhymes[..2]))
+    together = meeting.publishing(["東", "同"])
+    reply = simulate(() => match step {
+      :opening => meeting.editor.post_call(opening)
+      :saving => meeting.scholars[0].post_call(saving)
+      :publishing => meeting.editor.post_call(together)
+    })
+
+    kill()
+    start([])
+    done = meeting.editor.send(Server.overview.list()).characters.count(it => match step {
+      :opening => it.word.period is :old_chinese
+      :saving => it.reading_count == 1
+      :publishing => it.published is not none
+    })
+
+    expect done == 2 or (done == 0 and reply.end is not :status(200))
   })
 }

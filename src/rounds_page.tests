@@ -2,6 +2,7 @@ import test_tabs { css }
 import server/scenarios
 import ./account { joined }
 import ./main { play }
+import ./rounds
 import ./scenes { east_rhymes, enter, new_meeting, pasted, prepared_meeting }
 
 with scenarios, test_tabs
@@ -62,5 +63,33 @@ test "a scholar isn't offered opening or closing, and a member doesn't see round
     }
 
     expect not tab.received_text().contains("東韻")
+  })
+}
+
+test "the screens take a round of 200 from its paste to its editions" {
+  set_time_limit(10m)
+  play(() => {
+    (ed, s1) = (joined("ed", :editor), joined("s1", :scholar))
+    words = List.filled_by(200, i => "東\tsense {i}")
+    id = ed.send(Server.rounds.open("東韻", :middle_chinese, words.join("\n")))
+    worksheet = s1.open_tab("/rounds/{id}/worksheet")
+    for (initial, marked_count) in [("t ", 200), ("t", 0)] {
+      worksheet.click("Paste readings")
+      lines = words.map(word => "{word}\t{initial}\tuŋ\t平\t{"證".repeat(600)}")
+      worksheet.paste("Your lines", lines.join("\r\n"))
+      worksheet.click("Fill the rows")
+      worksheet.click("Save")
+      expect worksheet.count(css(".problem")) == marked_count
+    }
+
+    worksheet.close()
+    tab = ed.open_tab("/rounds/{id}")
+    expect tab.count(css(".turnout")) == 200
+    tab.click("Close the round")
+    expect tab.has_text(css("dialog"), "Every scholar has finished.")
+    tab.click("Close it")
+    tab.click("Publish together")
+    tab.click("Publish")
+    expect tab.count(css(".publication", text: "Published")) == 200
   })
 }

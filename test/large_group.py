@@ -1,7 +1,7 @@
 #!/usr/bin/env python3
 # Runs the built server with a large group's work in it, and publishes the longest edition that the
-# group could write.
-import http.client, json, os, re, subprocess, time
+# group could write. Then takes the largest round from opening to publishing, across a restart.
+import contextlib, http.client, json, os, re, subprocess, time
 from concurrent.futures import ThreadPoolExecutor
 
 SCHOLARS, CHARACTERS = 15, 400
@@ -12,13 +12,14 @@ class Client:
     def __init__(self):
         self.headers = {"content-type": "application/json", "origin": os.environ["URL"]}
 
-    def call(self, export, **arguments):
+    def call(self, export, status=200, **arguments):
         connection = http.client.HTTPConnection("127.0.0.1", int(os.environ["PORT"]), timeout=60)
-        connection.request("POST", f"/_calls/{export}", json.dumps(arguments), self.headers)
+        sent = json.dumps(arguments, ensure_ascii=False).encode()  # as a browser sends it
+        connection.request("POST", f"/_calls/{export}", sent, self.headers)
         reply = connection.getresponse()
         body = reply.read()
         connection.close()
-        assert reply.status == 200, (export, reply.status, body[:300])
+        assert reply.status == status, (export, reply.status, body[:300])
         if cookies := reply.headers.get_all("set-cookie"):
             self.headers["cookie"] = "; ".join(cookie.split(";")[0] for cookie in cookies)
         return json.loads(body)
@@ -65,10 +66,7 @@ def timed(client, export, **arguments):
     return result
 
 
-def check():
-    logged("listening")
-    admin = signed_in("admin")
-    scholars = [invited(admin, number) for number in range(SCHOLARS)]
+def check_characters(admin, scholars):
     with ThreadPoolExecutor(8) as pool:
         list(pool.map(lambda number: study(admin, scholars, number), range(CHARACTERS)))
 
@@ -79,11 +77,58 @@ def check():
     assert len(timed(admin, "handbook/sheet").splitlines()) == 1 + CHARACTERS * (1 + SCHOLARS)
 
 
-settings = dict(os.environ, SMTP="log", ADMIN_EMAIL="admin@example.com", ADMIN_PASSWORD=PASSWORD)
-with open("server.log", "w") as log:
-    server = subprocess.Popen([os.environ["PROGRAM"]], env=settings, stdout=log, stderr=log)
-    try:
-        check()
-    finally:
-        server.terminate()
-        server.wait()
+def fill_worksheet(scholar, id, lines):
+    saved = {row["id"]: row.get("own") for row in scholar.call("worksheet/sheet", id=id)["rows"]}
+    rows = {}
+    for cells in scholar.call("worksheet/read_paste", id=id, pasted="\r\n".join(lines)):
+        character_id = cells.pop("id")
+        rows[character_id] = {"was": saved[character_id], "cells": cells}
+    scholar.call("worksheet/save", id=id, rows=rows)
+
+
+def prepare_round(admin, scholars):
+    words = [f"{chr(0x20000 + number)}\t{'義' * 60}" for number in range(201)]
+    opening = {"title": "韻" * 60, "period": "middle_chinese"}
+    admin.call("rounds/open", status=400, pasted="\n".join(words), **opening)
+    id = timed(admin, "rounds/open", pasted="\n".join(words[:200]), **opening)
+
+    # These take four bytes each. The second save also sends the first's text, so it's the largest.
+    for sign in "𠀀𠀁":
+        lines = ["\t".join([word, *[sign * 24] * 3, sign * 600]) for word in words[:200]]
+        with ThreadPoolExecutor(SCHOLARS) as pool:
+            list(pool.map(lambda scholar: fill_worksheet(scholar, id, lines), scholars))
+    return id
+
+
+def finish_round(admin, id):
+    progress = timed(admin, "round_views/one", id=id)["progress"]
+    assert [scholar["entered"] for scholar in progress] == [200] * SCHOLARS
+    assert admin.call("agenda/items", id=id) == []
+    assert sum(row["is_sealed"] for row in admin.call("overview/list")["characters"]) == 200
+
+    admin.call("rounds/close", id=id)
+    ticked = {item["id"]: item["fingerprint"] for item in timed(admin, "agenda/items", id=id)}
+    timed(admin, "agenda/publish_together", id=id, ticked=ticked)
+    assert admin.call("handbook/leaf", page=1)["total"] == CHARACTERS + 200
+    assert timed(admin, "handbook/sheet").count("𠀁" * 600) == 200 * SCHOLARS
+
+
+@contextlib.contextmanager
+def running_server():
+    settings = dict(os.environ, SMTP="log", ADMIN_EMAIL="admin@example.com", ADMIN_PASSWORD=PASSWORD)
+    with open("server.log", "w") as log:
+        server = subprocess.Popen([os.environ["PROGRAM"]], env=settings, stdout=log, stderr=log)
+        try:
+            logged("listening")
+            yield signed_in("admin")
+        finally:
+            server.terminate()
+            server.wait()
+
+
+with running_server() as admin:
+    scholars = [invited(admin, number) for number in range(SCHOLARS)]
+    check_characters(admin, scholars)
+    round_id = prepare_round(admin, scholars)
+with running_server() as admin:
+    finish_round(admin, round_id)
