@@ -2,14 +2,14 @@
 // test the user themselves.
 import calls
 import server/backend { User }
-import server/private_rows
+import server/private_rows { Private }
 import ../share/edition { Edition }
 import ../share/reading { Ballot, Proposal }
 import ../share/roles
 import ../share/roles { Role }
 import ../share/word { Word }
 import ./ballot_box
-import ./state { Character, Round, State }
+import ./state { Character, Round, SavedProposal, State }
 
 pub type Action = keep_characters | vote | publish | see_unpublished | keep_rounds | see_rounds
 
@@ -83,6 +83,12 @@ pub fn entered_by(db: State, user: User, id: Str) -> List<Text>? {
 }
 
 pub fn own_proposal(db: State, user: User, id: Str) -> Proposal? {
+  // This is the only way past a seal, and it gives nothing but the user's own row.
+  claim if result is some(found) {
+    db.proposals.row((id, user.id))
+      == Private(user.id, SavedProposal { reading: found.reading, evidence: found.evidence })
+  }
+
   if not may_follow(db, user, id) { return none }
   stored = try db.proposals.get((id, user.id))
   own = stored.read(private_rows.read_as(user.id)) else panic("it's saved under its owner's id")

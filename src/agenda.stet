@@ -1,5 +1,5 @@
 // A closed round, as its meeting goes through it.
-import calls { Seen }
+import calls { CallError, Seen }
 import codec
 import fields
 import sha256 { Sha256 }
@@ -13,7 +13,7 @@ import ./lookalikes
 import ./lookalikes { Lookalikes }
 import ./publishing
 import ./publishing { Docket }
-import ./state { State }
+import ./state { SavedEdition, State }
 
 pub data Item {
   key id: Text,
@@ -36,6 +36,10 @@ table turn(verdict: Verdict) -> Int {
 
 // An open round has no items, since its ballots are sealed.
 export query items(user: User, db: State, id: Text) -> List<Item> {
+  claim fails or every item in result {
+    not db.is_sealed(item.id) and access.ballots(db, user, item.id) == item.ballots
+  }
+
   in_order = access.round_words(db, user, id).filter_map(((character_id, word)) => {
     ballots = try access.ballots(db, user, character_id)
     Item {
@@ -65,7 +69,7 @@ fn fingerprint(ballots: [Ballot]) -> Text {
 }
 
 // `ticked` has fingerprints, by character id. A refusal has a problem for each character that has
-// changed, whose field is that id.
+// changed, whose field is that id. It ends the transaction, so the others aren't published either.
 export mutation publish_together(
   user: User,
   edit db: State,
@@ -73,39 +77,66 @@ export mutation publish_together(
   id: Text,
   ticked: Map<Text, Text>,
 ) {
+  // Each ticked character gets a first edition, with no reason, of the readings that the editor
+  // saw.
+  claim fails or every ticked_id, seen in ticked {
+    (old db).editions.row((ticked_id, 1)) is none
+      and is_published_as_seen(db.editions.row((ticked_id, 1)), seen)
+  }
+
+  // Nothing else is published, so an unticked character never is.
+  claim every key: (Text, Int) {
+    (ticked.has(key.0) and key.1 == 1) or db.editions.row(key) == (old db).editions.row(key)
+  }
+
   access.permit(tx.role, :publish)
   if not access.round(db, user, id).is_closed {
     fail calls.invalid("This round's readings are sealed until it's closed.")
   }
 
-  // This goes through the mutation for one character, so it can't save what that would refuse. Any
-  // refusal ends the transaction, which undoes the earlier editions too.
-  for (character_id, ballots) in unchanged_ballots(db, user, id, ticked) {
-    seen = Seen.of(Docket { ballots, edition_count: 0 })
-    publishing.publish(user, edit db, edit tx, character_id, seen, :whole, "")
-  }
-}
+  var problems = List<CallError>()
+  for character_id, seen in ticked {
+    invariant every other, print in ticked {
+      (was, now) = ((old db).editions.row((other, 1)), db.editions.row((other, 1)))
+      if _rest.has(other) {
+        now == was
+      } else if problems.is_empty() {
+        was is none and is_published_as_seen(now, print)
+      }
+    }
 
-fn unchanged_ballots(
-  db: State,
-  user: User,
-  round_id: Str,
-  ticked: Map<Text, Text>,
-) -> List<(Text, List<Ballot>)> {
-  var unchanged = List<(Text, List<Ballot>)>(), problems = List<calls.CallError>()
-  for id, seen in ticked {
-    if db.places.get(id)?.round_id != round_id {
-      problems.push(calls.invalid("A ticked character is no longer in the round.", field: id))
-    } else if access.ballots(db, user, id) is some(ballots)
-        and fingerprint(ballots) == seen
-        and db.editions.count_under(id) == 0 {
-      unchanged.push((id, ballots))
-    } else {
-      word = access.character(db, user, id).word
-      problems.push(calls.invalid("{word.named()} has changed since you looked.", field: id))
+    publish_first(user, edit db, edit tx, id, character_id, seen) catch CallError(refusal) {
+      problems.push(calls.invalid(refusal.message, field: character_id))
     }
   }
 
   if not problems.is_empty() { fail calls.invalid_fields(problems) }
-  unchanged
+}
+
+// This goes through the mutation for one character, so it can't save what that would refuse.
+fn publish_first(user: User, edit db: State, edit tx: Tx, round_id: Str, id: Text, seen: Str) {
+  claim fails
+    or ((old db).editions.row((id, 1)) is none
+      and is_published_as_seen(db.editions.row((id, 1)), seen))
+  claim db.editions.differs_only_at((old db).editions, (id, 1))
+
+  if db.places.get(id)?.round_id != round_id {
+    fail calls.invalid("A ticked character is no longer in the round.")
+  }
+
+  ballots = access.ballots(db, user, id) else panic("an editor sees a closed round's readings")
+  if fingerprint(ballots) != seen or db.editions.count_under(id) > 0 {
+    word = access.character(db, user, id).word
+    fail calls.invalid("{word.named()} has changed since you looked.")
+  }
+
+  docket = Docket { ballots, edition_count: 0 }
+  publishing.publish(user, edit db, edit tx, id, Seen.of(docket), :whole, "")
+}
+
+spec fn is_published_as_seen(saved: SavedEdition?, seen: Str) -> Bool {
+  saved?.edition is some(first)
+    and fingerprint(first.ballots) == seen
+    and count.verdict(first.ballots) is :agreed
+    and first.reason == ""
 }

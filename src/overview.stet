@@ -50,6 +50,11 @@ export query list(user: User, db: State) -> Overview {
     }
   }
 
+  // Nobody's row says how a sealed character's readings count.
+  claim fails or every row in result.characters {
+    if db.is_sealed(row.id) { row.verdict is none and not row.is_unproposed }
+  }
+
   newest_first = access.characters(db, user).reversed()
   Overview {
     characters: newest_first.map(((id, character)) => listed(db, user, id, character.word)),

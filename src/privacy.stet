@@ -1,4 +1,5 @@
-// Proves that a member isn't given the readings of an unpublished character. Nothing calls this.
+// Proves that a member isn't given the readings of an unpublished character, and that nobody is
+// given another scholar's sealed reading. Nothing calls this.
 // src/access.tests tests the same of every export, including any that's added later.
 import server/backend { User }
 import server/private_rows { Private }
@@ -40,6 +41,39 @@ pub fn unpublished_reading_changes_nothing(
     db.proposals.remove((unpublished_id, scholar_id))
   }
 
+  ballots_after = access.ballots(db, user, asked_id)
+  screen_after = reply(() => characters.one(user, db, asked_id))
+
+  if ballots_before is some(first) and ballots_after is some(second) {
+    proof same_rows_same_ballots(first, second, proposals_before, db.proposals, db.names, asked_id)
+  }
+
+  proof_only(identical(ballots_before, ballots_after) and identical(screen_before, screen_after))
+}
+
+// Whatever someone's role is, another scholar's sealed reading makes no difference to the ballots
+// or the screen that they get, for that character or any other.
+pub fn sealed_reading_changes_nothing(
+  edit db: State,
+  user: User,
+  asked_id: Str,
+  sealed_id: Str,
+  scholar_id: Str,
+  secret: Private<SavedProposal>,
+) -> ProofOnly<Bool> fails nothing {
+  claim result
+
+  // It's no secret that they've entered one.
+  if user.id == scholar_id
+      or not db.is_sealed(sealed_id)
+      or not db.proposals.has((sealed_id, scholar_id)) {
+    return proof_only(true)
+  }
+
+  spec proposals_before = db.proposals
+  ballots_before = access.ballots(db, user, asked_id)
+  screen_before = reply(() => characters.one(user, db, asked_id))
+  db.proposals.put((sealed_id, scholar_id), secret)
   ballots_after = access.ballots(db, user, asked_id)
   screen_after = reply(() => characters.one(user, db, asked_id))
 

@@ -22,6 +22,14 @@ export mutation open(
   period: Period,
   pasted: Text,
 ) -> Text {
+  claim succeeds or identical(db, old db)
+
+  // A word that's already listed joins as it is.
+  claim every other: Text {
+    (old db).characters.row(other) is none
+      or db.characters.row(other) == (old db).characters.row(other)
+  }
+
   access.permit(tx.role, :keep_rounds)
   if not says_something(title) { fail calls.invalid("Enter a title.", field: "title") }
   joiners = read_joiners(db, period, paste.lines(pasted))

@@ -58,12 +58,23 @@ pub fn State.is_in_use(self, character_id: Str) -> Bool {
   // The mutation that removes a character and the rule that checks it both use this.
   claim every scholar_id: Text { result or @proposals.row((character_id, scholar_id)) is none }
   claim every number: Int { result or @editions.row((character_id, number)) is none }
+  claim if result {
+    (any scholar_id: Text { @proposals.row((character_id, scholar_id)) is not none })
+      or (any number: Int { @editions.row((character_id, number)) is not none })
+  }
 
   @proposals.count_under(character_id) > 0 or @editions.count_under(character_id) > 0
 }
 
 // Whether this character is in a round that hasn't been closed.
 pub fn State.is_sealed(self, character_id: Str) -> Bool {
+  // The queries that hide readings and the claims about them both use this.
+  claim if @places.row(character_id) is some(placed) {
+    result != (@rounds.row(placed.round_id) is some(round) and round.is_closed)
+  } else {
+    not result
+  }
+
   place = @places.get(character_id) else return false
   @rounds.get(place.round_id)?.is_closed != true
 }
@@ -170,7 +181,8 @@ pub State is saved_state.Stored {
 
     rounds_by_editor = rounds.all_changes(before.rounds, (_, _, _) => is_editor)
       and places.all_changes(before.places, (_, _, _) => is_editor)
-    tx.guard_rule("only an editor keeps the rounds", rounds_by_editor)
+    kept_rounds = tx.keeps_rule("only an editor keeps the rounds", rounds_by_editor)
+    proved require kept_rounds
 
     joins_unread = places.all_changes(before.places, (id, was, _) => {
       was is not none or not after.is_in_use(id)
@@ -181,7 +193,9 @@ pub State is saved_state.Stored {
     stays_in_round =
       places.all_changes(before.places, (id, was, _) => { was is none or not characters.has(id) })
 
-    tx.guard_rule("a character stays in its round until it's removed", stays_in_round)
+    kept_in_round =
+      tx.keeps_rule("a character stays in its round until it's removed", stays_in_round)
+    proved require kept_in_round
 
     only_closes = rounds.all_changes(before.rounds, (_, was, now) => match (was, now) {
       (some(earlier), some(later)) => later == Round { ..earlier, is_closed: true }
@@ -189,10 +203,12 @@ pub State is saved_state.Stored {
       else => true
     })
 
-    tx.guard_rule("a round begins open, and changes only by closing", only_closes)
+    kept_closed = tx.keeps_rule("a round begins open, and changes only by closing", only_closes)
+    proved require kept_closed
 
     is_unsealed = editions.all_changes(before.editions, (key, _, _) => not after.is_sealed(key.0))
-    tx.guard_rule("a sealed character isn't published", is_unsealed)
+    kept_seal = tx.keeps_rule("a sealed character isn't published", is_unsealed)
+    proved require kept_seal
   }
 
   // These run after every change too, and on all the rows that another build has saved.

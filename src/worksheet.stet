@@ -1,6 +1,7 @@
 // A scholar's own readings of a whole round.
 import calls { CallError, Edit }
 import server/backend { Tx, User }
+import server/private_rows { Private }
 import ../share/cells { Cells }
 import ../share/reading { Evidence, Part, Proposal, Reading, Slot }
 import ../share/word { Word }
@@ -9,7 +10,7 @@ import ./look { look_of_word }
 import ./paste
 import ./paste { BadLine }
 import ./readings
-import ./state { State }
+import ./state { SavedProposal, State }
 
 pub data SavedRow { key id: Text, word: Word, own: Proposal? }
 pub data Sheet { title: Text, is_sealed: Bool, rows: List<SavedRow> }
@@ -32,6 +33,17 @@ pub data TypedRow { was: Proposal?, cells: Cells }
 // `rows` is by character id. A refusal has a problem for each bad row, whose field is that id. It
 // ends the transaction, so the good rows aren't saved either.
 export mutation save(user: User, edit db: State, edit tx: Tx, id: Text, rows: Map<Text, TypedRow>) {
+  // If it succeeds, every row that isn't empty is saved just as it was typed.
+  claim fails or every row_id, typed in rows {
+    typed.cells.is_empty() or is_saved(db, row_id, tx.user_id, typed.cells)
+  }
+
+  // No other reading changes, so an empty row never withdraws one.
+  claim every key: (Text, Text) {
+    (key.1 == tx.user_id and rows.get(key.0) is some(typed) and not typed.cells.is_empty())
+      or db.proposals.row(key) == (old db).proposals.row(key)
+  }
+
   access.permit(tx.role, :vote)
   var problems = List<CallError>()
   for character_id, row in rows {
@@ -42,6 +54,16 @@ export mutation save(user: User, edit db: State, edit tx: Tx, id: Text, rows: Ma
   }
 
   if not problems.is_empty() { fail calls.invalid_fields(problems) }
+}
+
+spec fn is_saved(db: State, id: Str, scholar_id: Str, cells: Cells) -> Bool {
+  any saved: SavedProposal {
+    db.proposals.row((id, scholar_id)) == Private(scholar_id, saved)
+      and saved.reading.initial == cells.initial
+      and saved.reading.final == cells.final
+      and saved.reading.tone == cells.tone
+      and saved.evidence == cells.evidence
+  }
 }
 
 // This goes through the mutation for one character, so it can't save what that would refuse.
