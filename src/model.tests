@@ -5,11 +5,14 @@ import csv
 import server/scenarios { TestClient }
 import ../share/edition { Choice }
 import ./account { joined }
+import ./characters
 import ./handbook
 import ./main { play }
 import ./publishing
 import ./readings
-import ./scenes { docket, enter, paradox, proposal_of, study, tied_tone, tied_wholes }
+import ./scenes {
+  docket, enter, new_meeting, paradox, proposal_of, spellings, study, tied_tone, tied_wholes, typed,
+}
 
 const scholar_names: [Str] = ["ann", "bo", "cy", "di", "eve"]
 const on_offer: [Str] = ["k ang 平", "g ang 平", "k eng 上", "g ang 上"]
@@ -140,6 +143,111 @@ test "the server agrees with a plain model" (opening: Opening, steps: Steps) wit
       }
 
       expect handbook_rows(mei) == model.handbook_rows()
+    }
+  })
+}
+
+// The rest is a model of a round, which has a `Model` for each of these characters.
+const glyphs: [Str] = ["東", "同"]
+
+type RowEntry = empty | reading(Offer) | same_as_most | invalid | outdated
+
+type RoundStep =
+  | save_worksheet(Scholar, RowEntry, RowEntry)
+  | close
+  | publish_first
+  | publish_together(ticks_first: Bool, looks_again: Bool)
+
+type RoundSteps = List<RoundStep> where it.size <= 8
+
+data RoundModel { characters: List<Model>, is_closed: Bool = false }
+
+fn RowEntry.spelled(self) -> Text {
+  match self {
+    :empty => "  "
+    :reading(offer) => on_offer[offer]
+    :same_as_most | :outdated => on_offer[0]
+    :invalid => "k  平"
+  }
+}
+
+// This and the next return whether it's accepted.
+fn RoundModel.save(edit self, who: Scholar, rows: [RowEntry]) -> Bool {
+  if rows.any(row => row is :invalid | :outdated) { return false }
+  for i, row in rows {
+    if row is not :empty { @characters[i].entered[who] = row.spelled() }
+  }
+
+  true
+}
+
+fn RoundModel.publish_together(edit self, seen: RoundModel, from: Size) -> Bool {
+  var next = copy @characters
+  for i in from..next.size {
+    if not next[i].editions.is_empty() { return false }
+    if not next[i].publish(seen.characters[i], :whole, "") { return false }
+  }
+
+  if @is_closed { @characters = next }
+  @is_closed
+}
+
+fn listing(entered: Entered) -> List<Text> {
+  List.filled_by(entered.size, i => "s{i + 1}: {entered[i]}").filter(it => not it.ends_with(": "))
+}
+
+test "a round agrees with a plain model" (early: RoundSteps, late: RoundSteps) with scenarios {
+  set_time_limit(5m)
+  play(() => {
+    meeting = new_meeting(3)
+    (ed, ids) = (meeting.editor, glyphs.map(glyph => meeting.character(glyph)))
+    var model = RoundModel { characters: glyphs.map(_ => Model { entered: ["", "", ""] }) }
+    var model_seen = copy model, calls_seen = [0, 1].map(from => meeting.publishing(glyphs[from..]))
+    first_steps: List<RoundStep> = [:save_worksheet(0, :same_as_most, :same_as_most)]
+    last_steps: List<RoundStep> = [:publish_together(true, false), :publish_together(false, true)]
+    for step in first_steps + early + [RoundStep.close] + late + last_steps {
+      if step is :close {
+        meeting.close()
+        model.is_closed = true
+      }
+
+      if step is :close | :publish_together(_, true) {
+        (model_seen, calls_seen) =
+          (copy model, [0, 1].map(from => meeting.publishing(glyphs[from..])))
+      }
+
+      (reply, is_accepted) = match step {
+        :close => continue
+        :save_worksheet(who, first, second) => {
+          entries = [first, second]
+          rows = List.filled_by(2, i => {
+            was = if entries[i] is :outdated { "x x x" } else { model.characters[i].entered[who] }
+            cells = "{entries[i].spelled().replace(" ", "|")}|"
+            (glyphs[i], typed(cells, was: if was == "" { none } else { proposal_of(was) }))
+          })
+
+          (meeting.scholars[who].post_call(meeting.saving(rows)), model.save(who, entries))
+        }
+        :publish_first => {
+          (seen, now) = (Seen.of(docket(ed, ids[0])), copy model.characters[0])
+          sent = ed.post_call(Server.publishing.publish(ids[0], seen, :whole, ""))
+          (sent, model.is_closed and model.characters[0].publish(now, :whole, ""))
+        }
+        :publish_together(ticks_first, _) => {
+          from = if ticks_first { 0 } else { 1 }
+          (ed.post_call(calls_seen[from]), model.publish_together(model_seen, from))
+        }
+      }
+
+      expect reply.status() == if is_accepted { 200 } else { 400 }
+      for i, character in model.characters {
+        expect spellings(ed, ids[i])
+          == if model.is_closed { listing(character.entered) } else { [] }
+        editions = ed.send(Server.characters.one(ids[i])).editions.reversed()
+        held =
+          editions.map(it => it.ballots.map(b => "{b.scholar}: {b.reading.spelled()}").sorted())
+        expect held == character.editions.map(it => listing(it.entered))
+      }
     }
   })
 }
