@@ -164,3 +164,16 @@ test "on a phone, every field fits the screen, and there are keys for the symbol
     expect meeting.saved_by(meeting.scholars[0]) == ["中 ʈ iuŋ 平 陟弓切"]
   })
 }
+
+test "nothing can be pasted during a slow save, whose end would wipe it" {
+  play(() => {
+    tab = worksheet_of(new_meeting(1))
+    type_row(tab, "東 east", "t|uwŋ|平|")
+    tab.set_network(:offline)
+    tab.click("Save")
+    expect tab.is_disabled("Paste readings")
+    tab.set_network(:ok)
+    wait(20s)
+    expect tab.is_enabled("Paste readings") and tab.is_visible("0 unsaved rows")
+  })
+}

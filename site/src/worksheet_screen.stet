@@ -62,7 +62,7 @@ view WorksheetScreen(id: Text) at "/rounds/{id}/worksheet" in Shell {
         "Parts are compared as exact text. Write ∅ for one that's absent. An empty row is skipped, and withdraws nothing."
       </p>
     </hgroup>
-    <button on.click={@is_pasting = true}>
+    <button disabled={not Server.worksheet.save.pending.is_empty()} on.click={@is_pasting = true}>
       <Icon name={icons.clipboard_paste}/>"Paste readings"
     </button>
   </header>
