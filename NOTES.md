@@ -80,6 +80,6 @@ The ticket on rounds leaves these open. Each has the answer that the app gives t
 - A sealed character isn't "waiting for" an editor, and a scholar's form suggests no spellings for it.
 - A worksheet's paste finds rows by word, compared as when adding a character, and saves nothing. If any line has no row, repeats a word or hasn't 5 or 6 cells, each is named and nothing is filled.
 - A worksheet shows the readings as they were when it was opened or last saved. Save marks each changed row that's invalid, was changed elsewhere since, or whose character has been removed, and all that's typed stays. A row that was changed elsewhere then shows what's saved, and the next Save replaces that.
-- A row is empty, and is skipped, only if its evidence is empty too. Leaving with unsaved rows asks first. The worksheet still works after its round is closed.
+- A row is empty, and is skipped, only if its evidence is empty too. Leaving with unsaved rows asks first, and a reload may not bring them back. The worksheet still works after its round is closed.
 - The agenda has differing counts first, then ties, agreements and characters with no readings, each in the round's order.
-- Publishing together is refused, naming each one, if a ticked character changed after it was ticked. All are ticked as the dialog opens, and one that comes to agree later is offered unticked.
+- Publishing together is refused, naming each one, if a ticked character changed after it was ticked. All are ticked as the dialog opens, and one that comes to agree later is offered unticked. After a refusal, a changed character stays ticked if it's still on offer. As for one character, a scholar's new name counts as a change.
