@@ -1,11 +1,7 @@
 # Notes
 
 ## Open questions
-The ticket on rounds leaves these open. Each has the answer that the app gives today.
-
-1. **Does a pasted line with no evidence cell clear its row's evidence?** No, so a spreadsheet without that column erases nothing. A sixth cell that's empty does clear it.
-2. **May a character that nobody read in a closed round join a later one?** No, since it has "another round". The editor can remove it and paste it again, which loses its sources.
-3. **Does a change elsewhere stop a Save if the scholar didn't touch that row?** No. The row isn't sent, so the other change stands, and the worksheet shows it after the Save.
+1. **May a character that already has a reading be taken out of an open round?** Today it's refused, and the editor is told why. The ticket allows taking out in open rounds, and makes the character an ordinary one. But that would show its sealed readings to every scholar and editor, and let it be published, before its round is closed. The ticket doesn't lift the seal, so the seal wins. The editor can take it out once the round is closed, or once its scholars have withdrawn their readings.
 
 ## Rules that always hold
 | Who | Sees | Does |
@@ -13,7 +9,7 @@ The ticket on rounds leaves these open. Each has the answer that the app gives t
 | A visitor | The sign-in page | Nothing. The group is by invitation |
 | A member | Every character, every edition, and the readings of published characters | Reads, prints and downloads |
 | A scholar | Those, the rounds, and all other readings and counts that aren't sealed | Enters, changes and withdraws their own readings |
-| An editor | What a scholar sees | Adds characters, keeps their sources, opens and closes rounds, and publishes. Never votes |
+| An editor | What a scholar sees | Adds characters, keeps their sources, opens and closes rounds, takes characters out of them, and publishes. Never votes |
 | An admin | Those, and people's email addresses | What an editor does. Invites people, gives roles and disables accounts |
 
 **Counting**
@@ -40,10 +36,11 @@ The ticket on rounds leaves these open. Each has the answer that the app gives t
 - An edition is never changed or removed. A correction is a new edition.
 
 **Rounds**
-- Only an editor or an admin opens or closes a round, and a closed round never reopens. Members don't see rounds.
-- A character is in at most one round, which it joins with no reading and no edition. It leaves only by being removed, and an emptied round goes.
+- Only an editor or an admin opens or closes a round, or takes a character out of one. A closed round never reopens. Members don't see rounds.
+- A character is in at most one round, which it joins with no reading and no edition. It leaves only by being removed or taken out, and an emptied round goes.
+- Taking a character out changes none of its sources, readings or editions, and no other character's place in a round.
 - Until a round is closed, nothing that anyone is sent, even a refusal, depends on what another scholar's reading or evidence in it says. Scholars, editors and admins may see who has entered one.
-- No character of an open round is published.
+- No character of an open round is published, and none that has a reading leaves it.
 - Opening a round, saving a worksheet and publishing together each happen whole or not at all.
 - A round saves no reading or edition that the same person couldn't have saved one character at a time.
 - A worksheet never withdraws a reading.
@@ -74,12 +71,17 @@ The ticket on rounds leaves these open. Each has the answer that the app gives t
 - A round has a title of 1 to 60 characters that isn't blank, a period, and 1 to 200 characters in the order that they were pasted. Two rounds may share a title.
 - In a paste, tabs separate cells, and lines end in LF or CRLF. A line with only empty cells is skipped, but numbered, and doesn't count toward the 200. Nothing is trimmed, so a tab at a line's end makes another cell.
 - A pasted word that's already listed joins as it is, and the others are added. A refusal names, with why, each line that's invalid, repeats an earlier line's word, or has a word with a reading, an edition or another round. A paste of over 200 lines is only told that.
+- A character that nobody read in a closed round still has "another round". The editor takes it out of that one, and then pastes it into the later one.
+- Take out asks first, naming the character and the round. The character stays listed as an ordinary one, and may join a later round as any listed word may. The editor who empties a round lands on the list of rounds.
+- If a character has already left the round that a screen shows, Take out changes nothing and says so, even if the character is now in another round.
 - If older data lists a word twice, its line is refused if either has a reading, an edition or a round. Otherwise the older one joins.
 - A member sees a sealed character as they see any other that's under study.
 - A round shows the progress of the scholars who can vote today. One has finished once they have a reading of each of its characters.
 - A sealed character isn't "waiting for" an editor, and a scholar's form suggests no spellings for it.
 - A worksheet's paste finds rows by word, compared as when adding a character, and saves nothing. If any line has no row, repeats a word or hasn't 5 or 6 cells, each is named and nothing is filled.
-- A worksheet shows the readings as they were when it was opened or last saved. Save marks each changed row that's invalid, was changed elsewhere since, or whose character has been removed, and all that's typed stays. A row that was changed elsewhere then shows what's saved, and the next Save replaces that.
+- A pasted line with no evidence cell keeps its row's evidence. An empty sixth cell clears it.
+- A worksheet shows the readings as they were when it was opened or last saved. Save marks each changed row that's invalid, was changed elsewhere since, or whose character has been removed or taken out, and all that's typed stays. A row that was changed elsewhere then shows what's saved, and the next Save replaces that.
+- A change elsewhere doesn't stop a Save if the scholar didn't touch that row. The other change stands, and the worksheet shows it after the Save.
 - A row is empty, and is skipped, only if its evidence is empty too. Leaving with unsaved rows asks first, and a reload may not bring them back. The worksheet still works after its round is closed.
 - The agenda has differing counts first, then ties, agreements and characters with no readings, each in the round's order.
-- Publishing together is refused, naming each one, if a ticked character changed after it was ticked. All are ticked as the dialog opens, and one that comes to agree later is offered unticked. After a refusal, a changed character stays ticked if it's still on offer. As for one character, a scholar's new name counts as a change.
+- Publishing together is refused, naming each one, if a ticked character changed or was taken out after it was ticked. All are ticked as the dialog opens, and one that comes to agree later is offered unticked. After a refusal, a changed character stays ticked if it's still on offer. As for one character, a scholar's new name counts as a change.
