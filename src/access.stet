@@ -24,7 +24,7 @@ table refusal(action: Action, role: Role) -> Str? {
   :see_unpublished | :member           => "Members see a character's readings once it's published."
   :see_unpublished | _                 => none
   :keep_rounds     | :editor or :admin => none
-  :keep_rounds     | _                 => "Only an editor can open or close a round."
+  :keep_rounds     | _                 => "Only an editor can open, change or close a round."
   :see_rounds      | :member           => "Only scholars and editors can see that."
   :see_rounds      | _                 => none
 }

@@ -86,7 +86,10 @@ test "nobody else can tell what a sealed reading or its evidence says" with scen
     published_id = add_character(ed)
     enter(bo, published_id, "k ang 平")
     publish_as(ed, published_id, :whole, "")
-    _ = open_round(ed, ["空→empty", "同→same"])
+    past = Meeting { editor: ed, id: open_round(ed, ["江→river", "光→light"]), scholars: [bo] }
+    enter(bo, past.character("江"), "k æwŋ 平")
+    past.close()
+    round_id = open_round(ed, ["空→empty", "同→same"])
     (shared_id, lone_id) = (id_of(ed, "空"), id_of(ed, "同"))
     enter(bo, shared_id, "k' uwŋ 平")
     _ = worlds.secretly_either(
@@ -108,6 +111,9 @@ test "nobody else can tell what a sealed reading or its evidence says" with scen
       _ = outsider.post_call(Server.publishing.publish(lone_id, seen, :whole, ""))
       _ = outsider.post_call(Server.characters.add(word_of("同", "same"), ""))
       _ = outsider.post_call(Server.rounds.open("Again", :middle_chinese, pasted(["同→same"])))
+      _ = outsider.post_call(Server.rounds.take_out(round_id, shared_id))
+      _ = outsider.post_call(past.publishing(["江"]))
+      _ = outsider.post_call(past.taking_out("江"))
     }
   })
 }
@@ -168,7 +174,7 @@ fn set_up_users(name: Str) -> Customer {
     staff_only: [
       "/_calls/people/*", "/_calls/characters/add", "/_calls/characters/set_sources",
       "/_calls/characters/remove", "/_calls/publishing/publish", "/_calls/rounds/open",
-      "/_calls/rounds/close", "/_calls/agenda/publish_together",
+      "/_calls/rounds/close", "/_calls/rounds/take_out", "/_calls/agenda/publish_together",
     ],
     refused: [(signed_out, "/_calls/account/me"), (editor, "/_calls/people/*")],
     leavers: [(leaver, admin.new_call(Server.people.set_disabled(leaver_id, true)))],

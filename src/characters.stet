@@ -102,7 +102,5 @@ export mutation remove(edit db: State, edit tx: Tx, id: Text) {
   }
 
   db.characters.remove(id)
-  place = db.places.get(id) else return
-  db.places.remove(id)
-  if db.round_size(place.round_id) == 0 { db.rounds.remove(place.round_id) }
+  db.leave_round(id)
 }

@@ -57,6 +57,31 @@ export mutation close(user: User, edit db: State, edit tx: Tx, id: Text) {
   db.rounds.put(id, Round { ..access.round(db, user, id), is_closed: true })
 }
 
+// The character stays on the group's list. Returns whether that emptied the round, which then goes.
+export mutation take_out(
+  user: User,
+  edit db: State,
+  edit tx: Tx,
+  id: Text,
+  character_id: Text,
+) -> Bool {
+  access.permit(tx.role, :keep_rounds)
+  if db.places.get(character_id)?.round_id != id {
+    fail calls.not_found("That character has already left this round.")
+  }
+
+  // Outside the round, its readings would be shown to every scholar and editor.
+  if db.is_sealed(character_id) and db.is_in_use(character_id) {
+    word = access.character(db, user, character_id).word
+    fail calls.invalid(
+      "{word.named()} has a sealed reading, so it can't be taken out until the round is closed."
+    )
+  }
+
+  db.leave_round(character_id)
+  not db.rounds.has(id)
+}
+
 fn read_joiners(db: State, period: Period, lines: [Line]) -> List<Joiner> {
   if not (1 <= lines.size <= max_lines) {
     fail calls.invalid("Paste 1 to {max_lines} lines. This has {lines.size}.", field: "pasted")

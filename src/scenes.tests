@@ -13,6 +13,7 @@ import ./characters
 import ./overview
 import ./publishing { Docket }
 import ./readings
+import ./round_views
 import ./rounds
 import ./worksheet { TypedRow }
 
@@ -186,4 +187,27 @@ pub fn Meeting.publishing(self, glyphs: [Str]) -> calls.ExportCall<()> {
 pub fn Meeting.published(self) -> Text {
   all = @editor.send(Server.overview.list()).characters.reversed()
   all.filter(listed => listed.published is not none).map(listed => Text(listed.word.glyph)).join("")
+}
+
+// The call that takes this character out of the round.
+pub fn Meeting.taking_out(self, glyph: Str) -> calls.ExportCall<Bool> {
+  Server.rounds.take_out(@id, @character(glyph))
+}
+
+// The written forms of the round's characters, in its order.
+pub fn Meeting.glyphs(self) -> Text {
+  @editor.send(Server.round_views.one(@id)).characters.map(it => Text(it.word.glyph)).join("")
+}
+
+// An open round of 東, 江, 同, 弓 and 風, with three scholars. 江 has sources, and doesn't belong.
+// 東 has two readings, and 同 has one.
+pub fn meeting_with_stray() -> Meeting {
+  editor = joined("ed", :editor)
+  scholars = List.filled_by(3, i => joined("s{i + 1}", :scholar))
+  id = open_round(editor, ["東→east", "江→river", "同→same", "弓→bow", "風→wind"])
+  meeting = Meeting { editor, id, scholars }
+  _ = editor.send(Server.characters.set_sources(meeting.character("江"), Edit.of("", "廣韻 古雙切")))
+  meeting.enter_all("東", ["t uwŋ 平", "t uwŋ 平"])
+  meeting.enter_all("同", ["d uwŋ 平"])
+  meeting
 }

@@ -27,7 +27,7 @@ pub type Title = Text
 
 pub data Round { title: Title, period: Period, is_closed: Bool }
 
-// Where a character is in its round. Removing another leaves a gap in the positions.
+// Where a character is in its round. One that leaves makes a gap in the positions.
 pub data Place { round_id: Text, position: Int }
 
 pub data PlaceIndexes { round: store.Index<Text> }
@@ -80,6 +80,13 @@ pub fn State.is_sealed(self, character_id: Str) -> Bool {
 }
 
 pub fn State.round_size(self, round_id: Str) -> Int { @places.count_by(it => it.round, round_id) }
+
+// The other characters keep their places, and an emptied round goes.
+pub fn State.leave_round(edit self, character_id: Str) {
+  place = @places.get(character_id) else return
+  @places.remove(character_id)
+  if @round_size(place.round_id) == 0 { @rounds.remove(place.round_id) }
+}
 
 pub State is store.Tables
 
@@ -190,12 +197,16 @@ pub State is saved_state.Stored {
 
     tx.guard_rule("a character that's in use doesn't join a round", joins_unread)
 
-    stays_in_round =
-      places.all_changes(before.places, (id, was, _) => { was is none or not characters.has(id) })
+    stays_in_place = places.all_changes(before.places, (_, was, now) => was is none or now is none)
+    kept_in_place = tx.keeps_rule("a character keeps its place until it leaves", stays_in_place)
+    proved require kept_in_place
 
-    kept_in_round =
-      tx.keeps_rule("a character stays in its round until it's removed", stays_in_round)
-    proved require kept_in_round
+    leaves_unread = places.all_changes(before.places, (id, _, _) => {
+      not before.is_sealed(id) or not after.is_in_use(id)
+    })
+
+    kept_sealed = tx.keeps_rule("a character with a sealed reading doesn't leave", leaves_unread)
+    proved require kept_sealed
 
     only_closes = rounds.all_changes(before.rounds, (_, was, now) => match (was, now) {
       (some(earlier), some(later)) => later == Round { ..earlier, is_closed: true }

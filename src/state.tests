@@ -190,6 +190,7 @@ test "only an editor keeps the rounds" {
   (is_editor, closed) = (role is :editor | :admin, Round { ..rhymes, is_closed: true })
   expect is_allowed("ed", role, db => db.rounds.put("rhymes", closed)) == is_editor
   expect is_allowed("ed", role, db => db.places.put("unread", in_rhymes)) == is_editor
+  expect is_allowed("ed", role, db => db.leave_round("placed")) == is_editor
 }
 
 test "a character that's in use doesn't join a round" {
@@ -197,13 +198,16 @@ test "a character that's in use doesn't join a round" {
     == "a character that's in use doesn't join a round"
 }
 
-test "a character stays in its round until it's removed" {
-  broken = rule_broken_by("ed", :editor, db => {
-    db.places.remove("placed")
-    db.rounds.remove("rhymes")
-  })
+test "a character keeps its place until it leaves" {
+  moved = each(Place { ..in_rhymes, position: 1 }, Place { ..in_rhymes, round_id: "next" })
+  expect rule_broken_by("ed", :editor, db => db.places.put("placed", moved))
+    == "a character keeps its place until it leaves"
+}
 
-  expect broken == "a character stays in its round until it's removed"
+test "a character with a sealed reading doesn't leave" {
+  expect is_allowed("ed", :editor, db => db.leave_round(each("placed", "discussed")))
+  expect rule_broken_by("ed", :admin, db => db.leave_round("sealed"))
+    == "a character with a sealed reading doesn't leave"
 }
 
 test "a round's characters are listed" {
