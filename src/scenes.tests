@@ -15,6 +15,7 @@ import ./publishing { Docket }
 import ./readings
 import ./round_views
 import ./rounds
+import ./state { Title }
 import ./worksheet { TypedRow }
 
 pub fn word_of(glyph: Glyph = "岡", meaning: Meaning = "ridge") -> Word {
@@ -114,8 +115,8 @@ pub fn busy_group() -> Study {
 pub fn pasted(lines: [Str]) -> Text { lines.map(line => "{line.replace("→", "\t")}\r\n").join("") }
 
 // Returns its id.
-pub fn open_round(editor: TestClient, lines: [Str]) -> Text {
-  editor.send(Server.rounds.open("東韻", :middle_chinese, pasted(lines)))
+pub fn open_round(editor: TestClient, lines: [Str], title: Title = "東韻") -> Text {
+  editor.send(Server.rounds.open(title, :middle_chinese, pasted(lines)))
 }
 
 // The id of the newest character that has this form.
@@ -206,7 +207,9 @@ pub fn meeting_with_stray() -> Meeting {
   scholars = List.filled_by(3, i => joined("s{i + 1}", :scholar))
   id = open_round(editor, ["東→east", "江→river", "同→same", "弓→bow", "風→wind"])
   meeting = Meeting { editor, id, scholars }
-  _ = editor.send(Server.characters.set_sources(meeting.character("江"), Edit.of("", "廣韻 古雙切")))
+  _ = editor.send(
+    Server.characters.set_sources(meeting.character("江"), Edit.of("", "廣韻 古雙切"))
+  )
   meeting.enter_all("東", ["t uwŋ 平", "t uwŋ 平"])
   meeting.enter_all("同", ["d uwŋ 平"])
   meeting

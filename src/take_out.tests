@@ -8,7 +8,6 @@ import ./handbook
 import ./main { play }
 import ./readings
 import ./round_views
-import ./rounds
 import ./scenes {
   Meeting, enter, meeting_with_stray, open_round, proposal_of, publish_as, spellings,
 }

@@ -7,15 +7,16 @@ import ../../src/agenda { Item }
 import ./character_cells { Headword, VerdictBadge }
 import ./standing { LookalikeWarning }
 import ./syllable { Outcome }
+import ./take_out { Leaver, TakeOutButton, take_out_columns }
 
-pub view AgendaTable(items: List<Item>) {
+pub view AgendaTable(items: List<Item>, may_take_out: Bool, on.take_out: Leaver) {
   live columns = [
     column("word.meaning", "Character", sortable: false, cell_class: "wrap"),
     column("verdict", "Counts today", width: 230, cell_class: "wrap", has_data: false),
     column("whole", Method.whole.title, cell_class: "wrap", has_data: false),
     column("in_parts", Method.in_parts.title, cell_class: "wrap", has_data: false),
     column("publication", "Standing", width: 120, has_data: false),
-  ]
+  ] + take_out_columns(may_take_out)
   live table = data_table.table(items, item => item.id, @columns, Query { page_size: items.size })
 
   <data_table.Table table={@table} label="Agenda">
@@ -40,6 +41,7 @@ pub view AgendaTable(items: List<Item>) {
           found={count.assembled(item.ballots)}
           ballots={item.ballots}
         />
+        "actions" => <TakeOutButton id={item.id} word={item.word} on.press={on.take_out(value)}/>
         else => if item.is_published {
           <span class="publication">"Published"</span>
         } else {

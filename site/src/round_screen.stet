@@ -10,10 +10,12 @@ import ./agenda_table { AgendaTable }
 import ./character_cells { Headword }
 import ./layout { Shell }
 import ./publish_together { PublishTogetherDialog, offers }
+import ./take_out { Leaver, TakeOutButton, TakeOutDialog, take_out_columns }
 
 view RoundScreen(id: Text) at "/rounds/{id}" in Shell {
   live round = await Server.round_views.one(id)
   live items = await Server.agenda.items(id)
+  var leaver: Leaver? = none
 
   <title>{@round.title}</title>
   <header class="masthead">
@@ -42,9 +44,19 @@ view RoundScreen(id: Text) at "/rounds/{id}" in Shell {
   }
   <ProgressList round={@round}/>
   if @items.is_empty() {
-    <TurnoutTable characters={@round.characters}/>
+    <TurnoutTable
+      characters={@round.characters}
+      may_take_out={@round.may_keep}
+      on.take_out={@leaver = value}
+    />
   } else {
-    <section><h2>"Agenda"</h2><AgendaTable items={@items}/></section>
+    <section>
+      <h2>"Agenda"</h2>
+      <AgendaTable items={@items} may_take_out={@round.may_keep} on.take_out={@leaver = value}/>
+    </section>
+  }
+  if @leaver is some(leaver) {
+    <TakeOutDialog id={id} title={@round.title} leaver={leaver} on.close={@leaver = none}/>
   }
 }
 
@@ -107,11 +119,11 @@ view ProgressList(round: RoundView) {
   </section>
 }
 
-view TurnoutTable(characters: List<Turnout>) {
+view TurnoutTable(characters: List<Turnout>, may_take_out: Bool, on.take_out: Leaver) {
   live columns = [
     column("word.meaning", "Character", sortable: false, cell_class: "wrap"),
     column("entered_by", "Entered by", cell_class: "wrap", has_data: false),
-  ]
+  ] + take_out_columns(may_take_out)
   live table =
     data_table.table(characters, it => it.id, @columns, Query { page_size: characters.size })
 
@@ -119,6 +131,8 @@ view TurnoutTable(characters: List<Turnout>) {
     view cell(turnout, field) {
       if field == "word.meaning" {
         <Headword id={turnout.id} word={turnout.word}/>
+      } else if field == "actions" {
+        <TakeOutButton id={turnout.id} word={turnout.word} on.press={on.take_out(value)}/>
       } else if turnout.scholars.is_empty() {
         <span class="turnout muted">"Nobody yet"</span>
       } else {
