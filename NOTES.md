@@ -80,7 +80,7 @@
 - A sealed character isn't "waiting for" an editor, and a scholar's form suggests no spellings for it.
 - A worksheet's paste finds rows by word, compared as when adding a character, and saves nothing. If any line has no row, repeats a word or hasn't 5 or 6 cells, each is named and nothing is filled.
 - A pasted line with no evidence cell keeps its row's evidence. An empty sixth cell clears it.
-- A worksheet shows the readings as they were when it was opened or last saved. Save marks each changed row that's invalid, was changed elsewhere since, or whose character has been removed or taken out, and all that's typed stays. A row that was changed elsewhere then shows what's saved, and the next Save replaces that.
+- A worksheet shows the readings as they were when it was opened or last saved. Save marks each changed row that's invalid, was changed elsewhere since, or whose character has been removed or taken out, and all that's typed stays, even if the round was emptied. A row that was changed elsewhere then shows what's saved, and the next Save replaces that.
 - A change elsewhere doesn't stop a Save if the scholar didn't touch that row. The other change stands, and the worksheet shows it after the Save.
 - A row is empty, and is skipped, only if its evidence is empty too. Leaving with unsaved rows asks first, and a reload may not bring them back. The worksheet still works after its round is closed.
 - The agenda has differing counts first, then ties, agreements and characters with no readings, each in the round's order.

@@ -116,9 +116,14 @@ pub fn rounds(db: State, user: User) -> List<(Text, Round)> {
   db.rounds.all().to_list()
 }
 
-pub fn round(db: State, user: User, id: Str) -> Round {
+// A round may have gone since a screen showed it, as it does once it's emptied.
+pub fn round_if_any(db: State, user: User, id: Str) -> Round? {
   permit(user.role, :see_rounds)
-  db.rounds.get(id) else fail calls.not_found("There's no such round.")
+  db.rounds.get(id)
+}
+
+pub fn round(db: State, user: User, id: Str) -> Round {
+  round_if_any(db, user, id) else fail calls.not_found("There's no such round.")
 }
 
 // Each of a round's characters, as its id and its word, in the round's order.

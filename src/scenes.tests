@@ -166,7 +166,8 @@ pub fn typed(cells: Str, was: Proposal? = none) -> TypedRow {
 
 // What this scholar has saved in the round, as in "東 t uwŋ 平 德紅切".
 pub fn Meeting.saved_by(self, scholar: TestClient) -> List<Text> {
-  scholar.send(Server.worksheet.sheet(@id)).rows.filter_map(row => {
+  sheet = scholar.send(Server.worksheet.sheet(@id)) else panic("the round has gone")
+  sheet.rows.filter_map(row => {
     own = try row.own
     Text("{row.word.glyph} {own.reading.spelled()} {own.evidence}".trim())
   })

@@ -15,9 +15,11 @@ import ./state { SavedProposal, State }
 pub data SavedRow { key id: Text, word: Word, own: Proposal? }
 pub data Sheet { title: Text, is_sealed: Bool, rows: List<SavedRow> }
 
-export query sheet(user: User, db: State, id: Text) -> Sheet {
+// Returns none if there's no such round. A refusal would take away an open worksheet, with all
+// that's typed in it, when the round's last character left.
+export query sheet(user: User, db: State, id: Text) -> Sheet? {
   access.permit(user.role, :vote)
-  round = access.round(db, user, id)
+  round = try access.round_if_any(db, user, id)
   rows = access.round_words(db, user, id).map(((character_id, word)) => SavedRow {
     id: character_id,
     word,

@@ -4,7 +4,7 @@ import server/scenarios { wait }
 import ./characters
 import ./main { play }
 import ./readings
-import ./scenes { Meeting, enter, new_meeting, pasted, proposal_of }
+import ./scenes { Meeting, enter, meeting_with_stray, new_meeting, open_round, pasted, proposal_of }
 
 with scenarios, test_tabs
 
@@ -126,6 +126,47 @@ test "a row whose character was removed is marked, and keeps what's typed" {
     tab.click("Save")
     expect meeting.saved_by(meeting.scholars[0]) == ["同 d uwŋ 平"]
     expect tab.texts(css(".hanzi")) == ["同", "弓", "風", "中", "空"]
+  })
+}
+
+test "a row whose character was taken out is marked, even once it's in another round" {
+  play(() => {
+    meeting = meeting_with_stray()
+    s3 = meeting.scholars[2]
+    tab = s3.open_tab("{meeting.address()}/worksheet")
+    _ = meeting.editor.send(meeting.taking_out("江"))
+    if each(false, true) { _ = open_round(meeting.editor, ["江→river"]) }
+    wait(each(0s, 15s))  // The page may or may not have heard of it.
+    type_row(tab, "江 river", "k|æwŋ|平|")
+    type_row(tab, "弓 bow", "k|juwŋ|平|")
+    tab.click("Save")
+    expect marked(tab) == ["江"] and meeting.saved_by(s3).is_empty()
+    expect shown(tab, "江 river") == "k|æwŋ|平|" and shown(tab, "弓 bow") == "k|juwŋ|平|"
+
+    type_row(tab, "江 river", "|||")
+    tab.click("Save")
+    expect meeting.saved_by(s3) == ["弓 k juwŋ 平"]
+    expect s3.send(Server.characters.one(meeting.character("江"))).own is none
+    expect tab.texts(css(".hanzi")) == ["東", "同", "弓", "風"]
+  })
+}
+
+test "a worksheet keeps what's typed when its round is emptied" {
+  play(() => {
+    meeting = new_meeting(1)
+    lone = Meeting { ..meeting, id: open_round(meeting.editor, ["江→river"]) }
+    tab = worksheet_of(lone)
+    paste_lines(tab, ["江→river→k→æwŋ→平→古雙切"])
+    _ = lone.editor.send(lone.taking_out("江"))
+    wait(each(0s, 15s))
+    tab.click("Save")
+    expect marked(tab) == ["江"] and shown(tab, "江 river") == "k|æwŋ|平|古雙切"
+
+    type_row(tab, "江 river", "|||")
+    tab.click("Save")
+    expect tab.texts(css("h1")) == ["There's no such round."]
+    tab.reload()
+    expect tab.texts(css("h1")) == ["There's no such round."]
   })
 }
 

@@ -14,7 +14,8 @@ import ./worksheet_table { WorksheetTable }
 
 view WorksheetScreen(id: Text) at "/rounds/{id}/worksheet" in Shell {
   live sheet = await Server.worksheet.sheet(id)
-  var rows = fresh_rows(@sheet.rows)
+  var title = @sheet?.title else ""  // This and the rows outlast an emptied round.
+  var rows = fresh_rows(@sheet?.rows else [])
   var is_pasting = false
   var current: (Text, Slot)? = none  // The cell that the symbol keys add to.
   live unsaved_count = @rows.count((_, row) => row.is_unsaved())
@@ -38,7 +39,7 @@ view WorksheetScreen(id: Text) at "/rounds/{id}/worksheet" in Shell {
       problems = problems_by_id(refusal)
       first_id = refusal.field else fail refusal
       for row_id in @rows.keys() {
-        @rows[row_id].mark(problems.get(row_id), @sheet.rows.first_where(it => it.id == row_id))
+        @rows[row_id].mark(problems.get(row_id), @sheet?.rows.first_where(it => it.id == row_id))
       }
 
       Window.focus("cell-initial-{first_id}")
@@ -49,16 +50,21 @@ view WorksheetScreen(id: Text) at "/rounds/{id}/worksheet" in Shell {
 
     // If the screen's own refresh has failed, `@sheet` would bring the old readings back.
     saved = await Server.worksheet.sheet(id)
-    (@rows, @current) = (fresh_rows(saved.rows), none)
+    (@rows, @current) = (fresh_rows(saved?.rows else []), none)
   }
 
-  <title>"Worksheet for {@sheet.title}"</title>
+  if @rows.is_empty() {
+    <meta name="http-status" content="404"/>
+    <h1>"There's no such round."</h1>
+    return
+  }
+  <title>"Worksheet for {@title}"</title>
   <header class="masthead">
     <hgroup>
-      <p class="eyebrow prose"><a href="/rounds/{id}" lang="zh-Hant-TW">{@sheet.title}</a></p>
+      <p class="eyebrow prose"><a href="/rounds/{id}" lang="zh-Hant-TW">{@title}</a></p>
       <h1>"Your worksheet"</h1>
       <p>
-        if @sheet.is_sealed { "Your readings are sealed until the round is closed. " }
+        if @sheet?.is_sealed == true { "Your readings are sealed until the round is closed. " }
         "Parts are compared as exact text. Write ∅ for one that's absent. An empty row is skipped, and withdraws nothing."
       </p>
     </hgroup>
