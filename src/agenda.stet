@@ -90,7 +90,9 @@ export mutation publish_together(
   }
 
   access.permit(tx.role, :publish)
-  if not access.round(db, user, id).is_closed {
+
+  // If the round has gone, each ticked character is refused below, by name.
+  if access.round_if_any(db, user, id)?.is_closed == false {
     fail calls.invalid("This round's readings are sealed until it's closed.")
   }
 
@@ -121,7 +123,8 @@ fn publish_first(user: User, edit db: State, edit tx: Tx, round_id: Str, id: Tex
   claim db.editions.differs_only_at((old db).editions, (id, 1))
 
   if db.places.get(id)?.round_id != round_id {
-    fail calls.invalid("A ticked character is no longer in the round.")
+    name = db.characters.get(id)?.word.named() else "A ticked character"
+    fail calls.invalid("{name} is no longer in the round.")
   }
 
   ballots = access.ballots(db, user, id) else panic("an editor sees a closed round's readings")

@@ -5,7 +5,10 @@ import ./account { joined, signed_in }
 import ./characters
 import ./main { play }
 import ./rounds
-import ./scenes { enter, open_round, prepared_meeting, publish_as }
+import ./scenes {
+  Meeting, enter, meeting_with_stray, new_meeting, open_round, prepared_meeting, publish_as,
+  spellings,
+}
 
 with scenarios, test_tabs
 
@@ -93,6 +96,49 @@ test "a character that leaves the list is named, and one that joins it isn't tic
     expect tab.texts(css(".offer .hanzi")) == ["風", "空"] and meeting.published() == "東"
     tab.click("Publish")
     expect meeting.published() == "東空"
+  })
+}
+
+test "a ticked character that's taken out stops them all once, and is published by itself" {
+  set_time_limit(2m)
+  play(() => {
+    meeting = meeting_with_stray()
+    (ed, same) = (meeting.editor, meeting.character("同"))
+    enter(meeting.scholars[2], meeting.character("弓"), "k juwŋ 平")
+    meeting.close()
+    tab = ed.open_tab(meeting.address())
+    tab.click("Publish together")
+    expect tab.is_visible("3 ticked")
+    _ = signed_in("admin").send(meeting.taking_out("同"))
+    wait(each(0s, 15s))
+    tab.click("Publish")
+    expect tab.has_text(css(".form-error"), "since 同 “same” changed") and meeting.published() == ""
+    tab.click("Publish")
+    expect meeting.published() == "東弓" and spellings(ed, same) == ["s1: d uwŋ 平"]
+
+    expect open_round(ed, ["同→same"]) fails e and e.message.contains("already has a reading")
+    tab.visit("/characters/{same}")
+    tab.click("Publish an edition")
+    tab.click("Publish")
+    expect tab.is_visible("Edition 1 · Both counts agree")
+  })
+}
+
+test "a ticked character that's taken out is named, even if its round went with it" {
+  play(() => {
+    meeting = new_meeting(1)
+    lone = Meeting { ..meeting, id: open_round(meeting.editor, ["江→river"]) }
+    enter(lone.scholars[0], lone.character("江"), "k æwŋ 平")
+    lone.close()
+    tab = signed_in("admin").open_tab(lone.address())
+    tab.click("Publish together")
+    outdated = lone.publishing(["江"])
+    _ = lone.editor.send(lone.taking_out("江"))
+    tab.click("Publish")
+    expect tab.screen().contains("Nothing was published, since 江 “river” changed")
+    expect lone.editor.send(outdated) fails e
+      and e.message == "江 “river” is no longer in the round."
+    expect lone.published() == ""
   })
 }
 
