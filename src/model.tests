@@ -155,12 +155,13 @@ type RowEntry = empty | reading(Offer) | same_as_most | invalid | outdated
 type RoundStep =
   | save_worksheet(Scholar, RowEntry, RowEntry)
   | close
+  | take_out_first
   | publish_first
   | publish_together(ticks_first: Bool, looks_again: Bool)
 
 type RoundSteps = List<RoundStep> where it.size <= 8
 
-data RoundModel { characters: List<Model>, is_closed: Bool = false }
+data RoundModel { characters: List<Model>, is_closed: Bool = false, is_first_out: Bool = false }
 
 fn RowEntry.spelled(self) -> Text {
   match self {
@@ -171,9 +172,10 @@ fn RowEntry.spelled(self) -> Text {
   }
 }
 
-// This and the next return whether it's accepted.
+// This and the next two return whether it's accepted.
 fn RoundModel.save(edit self, who: Scholar, rows: [RowEntry]) -> Bool {
   if rows.any(row => row is :invalid | :outdated) { return false }
+  if @is_first_out and rows[0] is not :empty { return false }
   for i, row in rows {
     if row is not :empty { @characters[i].entered[who] = row.spelled() }
   }
@@ -181,7 +183,16 @@ fn RoundModel.save(edit self, who: Scholar, rows: [RowEntry]) -> Bool {
   true
 }
 
-fn RoundModel.publish_together(edit self, seen: RoundModel, from: Size) -> Bool {
+fn RoundModel.take_out_first(edit self) -> Bool {
+  would_unseal = not @is_closed and @characters[0].entered.any(spelled => spelled != "")
+  if @is_first_out or would_unseal { return false }
+  @is_first_out = true
+  true
+}
+
+fn RoundModel.publish_together(edit self, seen: RoundModel, ticks_first: Bool) -> Bool {
+  from = if ticks_first and not seen.is_first_out { 0 } else { 1 }
+  if from == 0 and @is_first_out { return false }
   var next = copy @characters
   for i in from..next.size {
     if not next[i].editions.is_empty() { return false }
@@ -198,12 +209,13 @@ fn listing(entered: Entered) -> List<Text> {
 
 test "a round agrees with a plain model" (early: RoundSteps, late: RoundSteps) with scenarios {
   set_time_limit(5m)
+  first_row: RowEntry = each(:same_as_most, :empty)  // Only an unread character leaves early.
   play(() => {
     meeting = new_meeting(3)
     (ed, ids) = (meeting.editor, glyphs.map(glyph => meeting.character(glyph)))
     var model = RoundModel { characters: glyphs.map(_ => Model { entered: ["", "", ""] }) }
     var model_seen = copy model, calls_seen = [0, 1].map(from => meeting.publishing(glyphs[from..]))
-    first_steps: List<RoundStep> = [:save_worksheet(0, :same_as_most, :same_as_most)]
+    first_steps: List<RoundStep> = [:save_worksheet(0, first_row, :same_as_most)]
     last_steps: List<RoundStep> = [:publish_together(true, false), :publish_together(false, true)]
     for step in first_steps + early + [RoundStep.close] + late + last_steps {
       if step is :close {
@@ -216,6 +228,7 @@ test "a round agrees with a plain model" (early: RoundSteps, late: RoundSteps) w
           (copy model, [0, 1].map(from => meeting.publishing(glyphs[from..])))
       }
 
+      refusal_status = if step is :take_out_first and model.is_first_out { 404 } else { 400 }
       (reply, is_accepted) = match step {
         :close => continue
         :save_worksheet(who, first, second) => {
@@ -228,6 +241,7 @@ test "a round agrees with a plain model" (early: RoundSteps, late: RoundSteps) w
 
           (meeting.scholars[who].post_call(meeting.saving(rows)), model.save(who, entries))
         }
+        :take_out_first => (ed.post_call(meeting.taking_out(glyphs[0])), model.take_out_first())
         :publish_first => {
           (seen, now) = (Seen.of(docket(ed, ids[0])), copy model.characters[0])
           sent = ed.post_call(Server.publishing.publish(ids[0], seen, :whole, ""))
@@ -235,11 +249,12 @@ test "a round agrees with a plain model" (early: RoundSteps, late: RoundSteps) w
         }
         :publish_together(ticks_first, _) => {
           from = if ticks_first { 0 } else { 1 }
-          (ed.post_call(calls_seen[from]), model.publish_together(model_seen, from))
+          (ed.post_call(calls_seen[from]), model.publish_together(model_seen, ticks_first))
         }
       }
 
-      expect reply.status() == if is_accepted { 200 } else { 400 }
+      expect reply.status() == if is_accepted { 200 } else { refusal_status }
+      expect meeting.glyphs() == if model.is_first_out { "同弓風中空" } else { "東同弓風中空" }
       for i, character in model.characters {
         expect spellings(ed, ids[i])
           == if model.is_closed { listing(character.entered) } else { [] }

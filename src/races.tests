@@ -11,7 +11,8 @@ import ./readings
 import ./round_views
 import ./rounds
 import ./scenes {
-  docket, east_rhymes, new_meeting, paradox, pasted, proposal_of, spellings, study, typed,
+  Meeting, docket, east_rhymes, new_meeting, open_round, paradox, pasted, proposal_of, spellings,
+  study, typed,
 }
 
 with scenarios
@@ -164,6 +165,46 @@ test "publishing together, as a worksheet is saved, publishes all that the edito
     } else {
       expect meeting.published() == "" and replies[1].contains("同 “same” has changed")
     }
+  })
+}
+
+test "a worksheet's first reading and its character's leaving an open round can't both succeed" {
+  set_time_limit(2m)
+  play(() => {
+    meeting = new_meeting(1)
+    (saving, taking_out) = (meeting.saving([("東", typed("t|uŋ|平|"))]), meeting.taking_out("東"))
+    simulate(only: [], () => {
+      replies = tasks.map_index(2, i => match i {
+        0 => meeting.scholars[0].post_call(saving)
+        else => meeting.editor.post_call(taking_out)
+      })
+
+      expect replies.count(reply => reply.status() == 200) == 1
+    })
+
+    expect spellings(meeting.editor, meeting.character("東")).is_empty()
+  })
+}
+
+test "of editors who empty a round at once, one takes out each character, and the round goes" {
+  set_time_limit(2m)
+  play(() => {
+    editors = ["ed", "flo", "gus"].map(name => joined(name, :editor))
+    meeting = Meeting {
+      editor: editors[0],
+      id: open_round(editors[0], east_rhymes[..2]),
+      scholars: [],
+    }
+
+    taking_out = ["東", "同", "東"].map(glyph => meeting.taking_out(glyph))
+    simulate(only: [], () => {
+      replies = tasks.map_index(3, i => editors[i].post_call(taking_out[i]))
+      expect replies.map(reply => reply.status()).sorted() == [200, 200, 404]
+      expect replies.count(reply => reply.contains("true")) == 1
+    })
+
+    expect meeting.editor.send(Server.round_views.list()).rounds.is_empty()
+    expect meeting.editor.send(Server.overview.list()).characters.size == 2
   })
 }
 

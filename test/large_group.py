@@ -1,6 +1,7 @@
 #!/usr/bin/env python3
 # Runs the built server with a large group's work in it, and publishes the longest edition that the
-# group could write. Then takes the largest round from opening to publishing, across a restart.
+# group could write. Then takes the largest round from opening to publishing, across a restart,
+# and takes all of its characters out.
 import contextlib, http.client, json, os, re, subprocess, time
 from concurrent.futures import ThreadPoolExecutor
 
@@ -113,6 +114,17 @@ def finish_round(admin, id):
     assert timed(admin, "handbook/sheet").count("𠀁" * 600) == 200 * SCHOLARS
 
 
+def empty_round(admin, id):
+    sheet = admin.call("handbook/sheet")
+    ids = [character["id"] for character in admin.call("round_views/one", id=id)["characters"]]
+    assert timed(admin, "rounds/take_out", id=id, character_id=ids.pop(100)) is False
+    assert [item["id"] for item in admin.call("agenda/items", id=id)] == ids
+    emptied = [admin.call("rounds/take_out", id=id, character_id=other) for other in ids]
+    assert emptied == [False] * 198 + [True]
+    assert admin.call("round_views/list")["rounds"] == []
+    assert admin.call("handbook/sheet") == sheet
+
+
 @contextlib.contextmanager
 def running_server():
     settings = dict(os.environ, SMTP="log", ADMIN_EMAIL="admin@example.com", ADMIN_PASSWORD=PASSWORD)
@@ -132,3 +144,4 @@ with running_server() as admin:
     round_id = prepare_round(admin, scholars)
 with running_server() as admin:
     finish_round(admin, round_id)
+    empty_round(admin, round_id)
