@@ -65,6 +65,29 @@ export mutation take_out(
   id: Text,
   character_id: Text,
 ) -> Bool {
+  // Every fair request is accepted, and no other.
+  claim succeeds
+    == (access.may((old tx).role, :keep_rounds)
+      and (old db).places.row(character_id)?.round_id == id
+      and not ((old db).is_sealed(character_id) and (old db).is_in_use(character_id)))
+  claim if fails { identical(db, old db) } else { db.places.row(character_id) is none }
+
+  // No sources, readings or editions change, and no other character's place does.
+  claim identical(db, State { ..old db, places: db.places, rounds: db.rounds })
+  claim db.places.differs_only_at((old db).places, character_id)
+
+  // The round goes just if it's emptied, and no other round changes.
+  claim db.rounds.differs_only_at((old db).rounds, id)
+  claim if succeeds {
+    db.rounds.row(id) == if db.round_size(id) == 0 { none } else { (old db).rounds.row(id) }
+      and result == (db.rounds.row(id) is none)
+  }
+
+  // No scholar's sealed reading comes to light this way.
+  claim every key: (Text, Text) {
+    if db.proposals.row(key) is not none and (old db).is_sealed(key.0) { db.is_sealed(key.0) }
+  }
+
   access.permit(tx.role, :keep_rounds)
   if db.places.get(character_id)?.round_id != id {
     fail calls.not_found("That character has already left this round.")
