@@ -7,6 +7,8 @@ NOTES.md has the rules, and the questions that are still open.
 ## Rounds
 For a meeting, an editor opens a round under Rounds, by pasting 1 to 200 lines of character and meaning. Each scholar fills in its worksheet, by typing or by pasting lines of character, meaning, initial, final, tone and optional evidence. The readings are sealed, even from editors and admins, until an editor closes the round. It then becomes the agenda, where the characters whose counts agree can be published together.
 
+An editor can take a character out of a round, on the round's screen. It stays on the group's list with all that it has. While the round is open, that's refused for a character that has a reading, since it would break the seal.
+
 In a paste, tabs separate cells, and lines end in LF or CRLF. Nothing is trimmed, and quotes and apostrophes are ordinary text. So **a pasted cell can't hold a line break**, or a tab. Evidence that needs several lines can be typed in its row.
 
 ## Starting it
@@ -42,7 +44,8 @@ The page is in English, and uses the device's own fonts for Chinese and the IPA.
 - Each of today's readings is in an edition or among the changes since it, and so is each withdrawal. No change has a made-up reading. Whether a change is called entered, changed or revised, and that an unchanged reading isn't listed, are only tested.
 
 **Rounds**
-- Only an editor or an admin opens or closes a round. It begins open, never reopens, and keeps each character until that's removed.
+- Only an editor or an admin opens or closes a round, or takes a character out of one. A round begins open and never reopens. A character keeps its place until it leaves, and none that has a reading leaves an open round.
+- An editor's request to take a character out is accepted exactly when it's in the round that they name, and has no sealed reading. It's then in no round, and the round goes just if that emptied it. No sources, readings or editions change, and nor does any other character's place or any other round. A refusal changes nothing. That the screens then leave it out, and that a worksheet or publishing together refuses it, is only tested.
 - A refused opening changes nothing, and no opening alters a character that's already listed. Which lines are refused, and that the round has the pasted words in order, are only tested.
 - While a round is open, what another scholar's reading or evidence in it says makes no difference to the readings that anyone is given, or to the reply of `characters.one`. The list says nothing of how its characters count, the agenda has none of them, and none is published. The only other way to open a saved reading gives just the user's own. That every other reply and refusal is the same whatever a sealed reading says is only tested, and nothing covers timing.
 - A worksheet that's accepted saves each row that isn't empty just as it was sent. It changes no other reading, so it withdraws none. That a fair one is accepted, and an outdated row refused, is only tested.
@@ -56,7 +59,7 @@ The rules in src/state.stet are also checked on every change. Four of them aren'
 `stet test --scripts` covers the rest:
 - What the screens, paper and the download show, including the label, the minority note, everyone's evidence, a tie, and parts such as `-aŋ` that a spreadsheet would change. Paper is Chromium's print styles, without page breaks, and no test opens a real spreadsheet.
 - Which text may be a part, lookalike spellings, accounts, that no two people share a name, and that no word is listed twice.
-- That the server agrees with a plain model, over generated readings, withdrawals, worksheets and editions.
+- That the server agrees with a plain model, over generated readings, withdrawals, worksheets, characters that are taken out and editions.
 - How a paste is read, each scholar's progress, the agenda's order, the worksheet at a phone's size, and that a member can't tell that there's a round.
 - Dialogs that are dismissed by accident, screens that are out of date, lost replies, people acting at once, crashes, and 400 characters and a round of 200 with 15 scholars on the built server.
 
