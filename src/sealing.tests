@@ -83,3 +83,17 @@ test "a scholar enters and withdraws a sealed reading on its character's screen"
     expect meeting.editor.send(Server.readings.awaited(id)) == ["s1"]
   })
 }
+
+test "a scholar whose screen is outdated isn't told that a reading is sealed when it isn't" {
+  play(() => {
+    meeting = new_meeting(1)
+    tab = meeting.scholars[0].open_tab("/characters/{meeting.character("東")}")
+    for (label, part) in [("Initial 聲母", "t"), ("Final 韻母", "uŋ"), ("Tone 聲調", "平")] {
+      tab.type(label, part)
+    }
+
+    _ = meeting.editor.send(meeting.taking_out("東"))
+    tab.click("Save my reading")
+    expect tab.is_visible("Your reading has been counted.")
+  })
+}

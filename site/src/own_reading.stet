@@ -52,12 +52,19 @@ view Entered(id: Str, own: Proposal, on.change_it) {
 view ReadingForm(dossier: Dossier, on.close) {
   var draft = Draft.of(dossier.own)
 
+  // Straight after a save, this knows if the character has left its round, and `dossier` may not.
+  live latest = Server.characters.one(dossier.id)
+
   <form
     edits={edit @draft}
     key={dossier.id}
     on.submit={
       await Server.readings.save(dossier.id, form)
-      fate = if dossier.round?.is_sealed == true { "saved and sealed" } else { "counted" }
+      fate = if (@latest else dossier).round?.is_sealed == true {
+        "saved and sealed"
+      } else {
+        "counted"
+      }
       toasts.show("Your reading has been {fate}.", kind: :success)
       on.close()
     }
