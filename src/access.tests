@@ -39,7 +39,6 @@ test "only an admin can tell what a member's email address is" with scenarios {
   set_time_limit(5m)
   two_worlds.run(play, worlds => {
     (admin, (bo, _)) = (signed_in("admin"), invited("bo"))
-    hold_meeting(admin)
     _ = worlds.secretly_either(
       owner: admin,
       outsiders: [bo, anonymous()],
@@ -135,21 +134,11 @@ test "a member can't tell that a character is in a round" with scenarios {
   set_time_limit(5m)
   two_worlds.run(play, worlds => {
     (admin, mei) = (signed_in("admin"), joined("mei"))
-    hold_meeting(admin)
     _ = add_character(admin)
     opening = Server.rounds.open("唐韻", :middle_chinese, pasted(["岡→ridge"]))
     _ = worlds.secretly(owner: admin, outsiders: [mei, anonymous()], () => admin.post_call(opening))
     try_to_add([mei, anonymous()])
   })
-}
-
-// two_worlds can't make up a call that publishes, so this gives it one of each kind to work from.
-fn hold_meeting(editor: TestClient) {
-  meeting = Meeting { editor, id: open_round(editor, ["江→river"]), scholars: [] }
-  enter(joined("cy", :scholar), meeting.character("江"), "k æwŋ 平")
-  meeting.close()
-  editor.send(meeting.publishing(["江"]))
-  publish_as(editor, meeting.character("江"), :whole, "A comment.")
 }
 
 // two_worlds can't make up a Chinese character, so its scenes make this call for it.

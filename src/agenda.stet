@@ -90,9 +90,7 @@ export mutation publish_together(
   }
 
   access.permit(tx.role, :publish)
-
-  // If the round has gone, each ticked character is refused below, by name.
-  if access.round_if_any(db, user, id)?.is_closed == false {
+  if not access.round(db, user, id).is_closed {
     fail calls.invalid("This round's readings are sealed until it's closed.")
   }
 

@@ -109,7 +109,9 @@ test "a ticked character that's taken out stops them all once, and is published 
     tab = ed.open_tab(meeting.address())
     tab.click("Publish together")
     expect tab.is_visible("3 ticked")
+    outdated = meeting.publishing(["東", "同"])
     _ = signed_in("admin").send(meeting.taking_out("同"))
+    expect ed.send(outdated) fails e and e.message == "同 “same” is no longer in the round."
     wait(each(0s, 15s))
     tab.click("Publish")
     expect tab.has_text(css(".form-error"), "since 同 “same” changed") and meeting.published() == ""
@@ -132,12 +134,9 @@ test "a ticked character that's taken out is named, even if its round went with 
     lone.close()
     tab = signed_in("admin").open_tab(lone.address())
     tab.click("Publish together")
-    outdated = lone.publishing(["江"])
     _ = lone.editor.send(lone.taking_out("江"))
     tab.click("Publish")
     expect tab.screen().contains("Nothing was published, since 江 “river” changed")
-    expect lone.editor.send(outdated) fails e
-      and e.message == "江 “river” is no longer in the round."
     expect lone.published() == ""
   })
 }

@@ -32,7 +32,8 @@ pub view PublishTogetherDialog(id: Str, offered: List<Item>, on.close) {
   fn publish() {
     ticked = Map.of(@ticks.keys(), it => (it, @ticks[it].fingerprint))
     await Server.agenda.publish_together(id, ticked) catch refusal {
-      @changed_ids = problems_by_id(refusal).keys()
+      has_round_gone = refusal.kind is :not_found  // All of its characters have left it, then.
+      @changed_ids = if has_round_gone { @ticks.keys() } else { problems_by_id(refusal).keys() }
       if @changed_ids.is_empty() { fail refusal }
       var names = List<Text>()
       for changed_id in @changed_ids {
