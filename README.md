@@ -20,37 +20,47 @@ That needs Node 22.15 or later. Sign in at http://127.0.0.1:8081, add a characte
 The page is in English, and uses the device's own fonts for Chinese and the IPA.
 
 ## What's proved
-`stet prove` shows these for every input and every mutation. It takes Stet's store and sign-in on trust, and says nothing of a call that panics, which saves nothing. No proof covers what a screen draws or the download writes.
+`stet prove` shows the rules below for every input. They share these limits:
+- **No proof covers the screens or the download.** It's only tested that they show the right things, from the right readings, and that the page sends what was typed, ticked and seen.
+- Stet's store and sign-in are taken on trust, and nothing is proved of a call that panics, which saves nothing.
+- A request that's called accepted here still has to pass the four rules that are checked as it runs (see the next section). That those let a fair request through is only tested.
 
 **Counting**
 - A whole reading or a part wins exactly when it has more votes than any other, so a tie has no winner.
-- A result's label says "no scholar entered this reading" exactly when none did. Otherwise it says "Entered by 2 of 5 scholars", with the true numbers. That each screen labels a result from the right readings is only tested.
+- A result's label says "no scholar entered this reading" exactly when none did. Otherwise it says "Entered by 2 of 5 scholars", with the true numbers.
 
 **Readings**
-- Only its own scholar can enter, alter or remove a reading, and it's saved as it was sent, under a listed character. That a fair reading is accepted, and one from an outdated screen refused, is only tested.
+- Only its own scholar can enter, alter or remove a reading. It's saved as it was sent, under a listed character. That a fair reading is accepted, and one from an outdated screen refused, is only tested.
 - Only an editor or an admin keeps the list of characters. A character's form, meaning and period never change, and it isn't removed while it has a reading or an edition.
-- An unpublished character's readings make no difference to the readings that a member is given for any character, or to the reply of `characters.one`, which a character's screen is drawn from. A member's row for it in the list has no count or result, and the handbook has no entry for it. Other queries can open other people's readings only through the same function. They could still count them, and it's only tested that the rest of the list and the handbook, the scholars still awaited and the mutations' refusals give nothing away. Nothing covers timing.
 
 **Publishing**
-- Only an editor or an admin publishes, and never a reading that won neither count. An unresolved edition takes a tie, and none is published with no readings.
+- Only an editor or an admin publishes, and never a reading that won neither count. An edition has at least one scholar's reading, and is unresolved only if a count is tied.
 - An edition has a reason unless the counts agree. What counts as a blank reason is only tested.
-- The `publish` mutation is refused, and changes nothing, unless the readings and the number of editions that it's sent are the saved ones. That the page sends what the editor saw is only tested.
-- It accepts every edition of a listed, unsealed character that keeps these rules and doesn't repeat the last, and saves the editor's choice and reason.
-- An edition holds every reading that was saved at the time, with its evidence and its own scholar's name, and no others. It says who published it and when, and it's never changed or removed.
-- An edition is saved under its own number, which is between 1 and the character's count of editions, so there's no gap. That the latest is the one shown is only tested.
-- A character's screen is sent all of its editions, just as they were saved. Each edition in the handbook is as it was saved too. That the handbook has every published character is only tested.
+- An edition holds every reading that was saved at the time, with its evidence and its scholar's name, and no others. It says who published it and when, and it's never changed or removed.
+- A character's editions are numbered from 1, with no gap.
+- Publishing one character is refused, and changes nothing, if its readings or editions have changed since the editor saw them.
+- Otherwise it's accepted, with the editor's choice and reason, if the character is listed and unsealed, and the edition keeps these rules and doesn't repeat the last.
+
+**Reading an edition**
+- A character's screen is sent all of its editions, and each edition in the handbook is just as it was saved. That the handbook has every published character, and that the latest edition is the one shown, are only tested.
 - The minority note has every scholar who didn't enter the published reading, under the reading that they did enter, and no reading that nobody entered. Its order, and that nobody is in it twice, are only tested.
 - An edition says "Both counts agree" only if they do. Otherwise it comes with each unpublished count's result or tie. The words for a tie are only tested.
-- Each of today's readings is in an edition or among the changes since it, and so is each withdrawal. No change has a made-up reading. Whether a change is called entered, changed or revised, and that an unchanged reading isn't listed, are only tested.
+- Comparing an edition with today's readings finds every new, changed or withdrawn reading, and makes none up. It's only tested that the handbook is sent those changes, that each is described rightly, and that an unchanged reading isn't listed.
 
 **Rounds**
-- Only an editor or an admin opens or closes a round, or takes a character out of one. A round begins open and never reopens. A character keeps its place until it leaves, and none that has a reading leaves an open round.
-- An editor's request to take a character out is accepted exactly when it's in the round that they name, and has no sealed reading. It's then in no round, and the round goes just if that emptied it. No sources, readings or editions change, and nor does any other character's place or any other round. A refusal changes nothing. That the screens then leave it out, and that a worksheet or publishing together refuses it, is only tested.
+- Only an editor or an admin opens or closes a round, or takes a character out of one. A round begins open and never reopens.
+- A character keeps its place until it leaves. While its round is open, it isn't published, and it can't leave if it has a reading.
 - A refused opening changes nothing, and no opening alters a character that's already listed. Which lines are refused, and that the round has the pasted words in order, are only tested.
-- While a round is open, what another scholar's reading or evidence in it says makes no difference to the readings that anyone is given, or to the reply of `characters.one`. The list says nothing of how its characters count, the agenda has none of them, and none is published. The only other way to open a saved reading gives just the user's own. That every other reply and refusal is the same whatever a sealed reading says is only tested, and nothing covers timing.
-- A worksheet that's accepted saves each row that isn't empty just as it was sent. It changes no other reading, so it withdraws none. That a fair one is accepted, and an outdated row refused, is only tested.
-- If publishing together is accepted, each ticked character gets its first edition, with no reason, its counts agree, and its readings have the fingerprint that was sent. Nothing else is published. It's only tested that a fair request is accepted, that any change to the readings changes their SHA-256 fingerprint, and that the page sends the one that the editor saw.
-- The rules under Readings and Publishing hold for these two as well, since they call the mutations for one character. That a refusal undoes their earlier rows rests on the store's transactions, and is only tested.
+- An editor's Take out is accepted exactly when the character is in the round that they name, and has no sealed reading. It's then in no round. No sources, readings or editions change, and nor does any other character's place or any other round. A refusal changes nothing.
+- After a Take out, the round goes just if it's counted as empty. Counting its characters is only tested, and so is that a worksheet or publishing together then refuses the one that left.
+- An accepted worksheet saves each row that isn't empty just as it was sent. It changes no other reading, so it withdraws none. Which rows count as empty is only tested.
+- If publishing together is accepted, each ticked character's counts agree, it gets its first edition, with no reason, and nothing else is published. Its readings have the fingerprint (a SHA-256 hash) of those that the editor saw. That any change to them changes the fingerprint is only tested.
+- The rules above on who may save a reading or an edition, and on what it holds, cover a worksheet and publishing together too. For both, it's only tested that a fair request is accepted, that an outdated one is refused, and that a refusal saves none of it.
+
+**What stays hidden**
+- A member is given none of an unpublished character's readings, and those make no difference to the details that they get of any character. Its row in their list has no count or result, and the handbook has no entry for it.
+- While a round is open, nobody is given another scholar's reading or evidence in it, and what those say makes no difference to the details that they get of any character. The list doesn't say how its characters count, and the agenda has none of them.
+- A character's details are all that its screen is sent, except for which scholars are still awaited. Every other query has to pass the same check to open someone else's reading, though it could still count them. It's only tested that the scholars awaited, the other replies and the refusals give nothing away. Nothing covers timing.
 
 ## What's checked as it runs
 The rules in src/state.stet are also checked on every change. Four of them aren't proved: that only an admin sets someone else's name, that a character with a reading or an edition doesn't join a round, that a round's characters are listed, and that a round exists just while it has characters. The proofs are about this build's changes. Data that another build saved is checked at the start, but only for the last two of those, its editions' numbers, and that each reading's character is listed.
