@@ -1,7 +1,7 @@
 # Notes
 
 ## Open questions
-1. **May a character that already has a reading be taken out of an open round?** Today it's refused, and the editor is told why. The ticket allows taking out in open rounds, and makes the character an ordinary one. But that would show its sealed readings to every scholar and editor, and let it be published, before its round is closed. The ticket doesn't lift the seal, so the seal wins. The editor can take it out once the round is closed, or once its scholars have withdrawn their readings.
+None.
 
 ## Rules that always hold
 | Who | Sees | Does |
@@ -40,7 +40,8 @@
 - A character is in at most one round, which it joins with no reading and no edition. It leaves only by being removed or taken out, and an emptied round goes.
 - Taking a character out changes none of its sources, readings or editions, and no other character's place in a round.
 - Until a round is closed, nothing that anyone is sent, even a refusal, depends on what another scholar's reading or evidence in it says. Scholars, editors and admins may see who has entered one.
-- No character of an open round is published, and none that has a reading leaves it.
+- No character of an open round is published.
+- A character that has a reading can't be taken out of an open round, since that would unseal it. The editor is told why, and can take it out once the round is closed, or once its scholars have withdrawn their readings.
 - Opening a round, saving a worksheet and publishing together each happen whole or not at all.
 - A round saves no reading or edition that the same person couldn't have saved one character at a time.
 - A worksheet never withdraws a reading.
