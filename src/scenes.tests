@@ -215,3 +215,11 @@ pub fn meeting_with_stray() -> Meeting {
   meeting.enter_all("同", ["d uwŋ 平"])
   meeting
 }
+
+// A closed round in which 東, 同 and 弓 agree, and the rest have no readings.
+pub fn agreed_meeting() -> Meeting {
+  meeting = new_meeting(1)
+  for glyph in ["東", "同", "弓"] { meeting.enter_all(glyph, ["t uwŋ 平"]) }
+  meeting.close()
+  meeting
+}
