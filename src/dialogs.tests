@@ -1,8 +1,8 @@
-// What's typed in a dialog isn't lost by accident.
+// A slip in a dialog doesn't lose what's entered, or publish anything.
 import test_tabs { css }
-import server/scenarios
+import server/scenarios { wait }
 import ./main { play }
-import ./scenes { paradox, study }
+import ./scenes { agreed_meeting, paradox, study }
 
 with scenarios, test_tabs
 
@@ -46,5 +46,36 @@ test "each dialog asks before it's dismissed, just if something was typed in it"
       tab.click("Discard it")
       expect not tab.is_visible("Cancel")
     }
+  })
+}
+
+test "in either way of publishing, no key makes an edition unless it presses Publish" {
+  set_time_limit(2m)
+  play(() => {
+    meeting = agreed_meeting()
+    (address, opener, expected) = each(
+      (meeting.address(), "Publish together", "東同弓"),
+      ("/characters/{meeting.character("東")}", "Publish an edition", "東"),
+    )
+    tab = meeting.editor.open_tab(address)
+    tab.press_in(opener, "enter")
+    expect not tab.is_focused("Publish")
+
+    // This visits whatever controls there are. The second Space puts a tick back.
+    for _ in 0..10 {
+      if tab.is_focused("Cancel") { break }
+      for key in ["enter", "shift+enter", "ctrl+enter", "alt+enter", "space", "space", "down"] {
+        wait(1s)  // A quicker key would be dropped as half of a double press.
+        tab.press(key)
+        expect meeting.published() == ""
+      }
+
+      tab.press("tab")
+    }
+
+    tab.press("tab")
+    expect tab.is_focused("Publish")
+    tab.press(each("enter", "space"))
+    expect meeting.published() == expected
   })
 }
