@@ -45,6 +45,7 @@ None.
 - Opening a round, saving a worksheet and publishing together each happen whole or not at all.
 - A round saves no reading or edition that the same person couldn't have saved one character at a time.
 - A worksheet never withdraws a reading.
+- Characters are published together only when the editor presses Publish, and then just the ticked ones.
 - Publishing together gives only first editions, with no reason, of ticked characters whose counts agree.
 
 ## Other rules that a user would notice
@@ -59,6 +60,7 @@ None.
 - An edition that would only repeat the last one is refused. Any difference in the reason, even a space, or in a scholar's name is enough for a new one.
 - An edition shows its supporters' evidence, as well as its dissenters'.
 - If a reading changes while the editor has its character's screen open, their next Publish is stopped once.
+- In either dialog for publishing, only its Publish button publishes, and the focus doesn't start there. Enter on a tick box or a choice does nothing, and Space ticks or picks it.
 - Escape or a click outside a dialog asks before it discards what was entered. Cancel doesn't ask.
 - A symbol key adds to the end of its part, wherever the caret is.
 - An edition's label and counts are about the readings that it holds, even if a scholar enters the assembled reading later.

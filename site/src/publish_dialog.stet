@@ -8,6 +8,7 @@ import ../../share/edition
 import ../../share/edition { Choice }
 import ../../share/reading { Ballot }
 import ../../src/publishing { Docket }
+import ./choice_box { ChoiceBox }
 import ./edition_card { MinorityNote }
 import ./form_dialog { FormDialog }
 import ./syllable { Outcome }
@@ -76,7 +77,7 @@ table title(choice: Choice) -> Str {
 
 view Option(ballots: List<Ballot>, choice: Choice, is_chosen: Bool, on.choose) {
   <label class="choice">
-    <input
+    <ChoiceBox
       type="radio"
       name="offered"
       value={choice.name}

@@ -5,6 +5,7 @@ import widgets/toasts
 import ../../share/count
 import ../../share/word { Word }
 import ../../src/agenda { Item }
+import ./choice_box { ChoiceBox }
 import ./edition_card { MinorityNote, Supporters }
 import ./form_dialog { FormDialog }
 import ./glyph { Glyph }
@@ -91,7 +92,7 @@ view Offer(item: Item, is_ticked: Bool, has_changed: Bool, on.tick: Bool) {
   <div class="offer">
     <div class="stack">
       <label>
-        <input
+        <ChoiceBox
           type="checkbox"
           aria-label="Publish {item.word.glyph} {item.word.meaning}"
           checked={is_ticked}
