@@ -1,5 +1,5 @@
 // The keys and ticks of Publish together. agenda.tests has what it publishes and refuses.
-import test_tabs
+import test_tabs { BrowserTab, css }
 import server/scenarios { wait }
 import ./main { play }
 import ./scenes { agreed_meeting, docket }
@@ -27,5 +27,44 @@ test "Enter on a tick box publishes nothing, and the keyboard alone publishes th
     tab.press("enter")
     expect ["東", "同", "弓"].map(it => docket(meeting.editor, meeting.character(it)).edition_count)
       == [1, 1, 0]
+  })
+}
+
+const question = "Discard what you've entered?"
+
+fn click_outside(tab: BrowserTab) {
+  tab.point_at(css("dialog.together"), -20.0, 20.0)
+  tab.pointer_down()
+  tab.pointer_up()
+}
+
+test "Escape or a click outside asks first, just while a tick isn't as it was offered" {
+  play(() => {
+    meeting = agreed_meeting()
+    tab = meeting.editor.open_tab(meeting.address())
+    tab.click("Publish together")
+    tab.press("escape")
+    expect not tab.is_visible(question) and not tab.is_visible("Cancel")
+
+    tab.click("Publish together")
+    tab.click("Publish 弓 bow")
+    tab.press("escape")
+    expect tab.is_visible(question)
+    tab.click("Keep writing")
+    expect tab.is_visible("2 ticked")
+    click_outside(tab)
+    tab.click("Discard it")
+    expect not tab.is_visible("Cancel") and meeting.published() == ""
+
+    tab.click("Publish together")
+    expect tab.is_visible("3 ticked")
+    for _ in 0..2 { tab.click("Publish 弓 bow") }
+    tab.press("escape")
+    expect not tab.is_visible(question) and not tab.is_visible("Cancel")
+
+    tab.click("Publish together")
+    tab.click("Publish 弓 bow")
+    tab.click("Cancel")
+    expect not tab.is_visible(question) and not tab.is_visible("Cancel")
   })
 }
