@@ -20,6 +20,23 @@ test "a stray Escape doesn't lose the editor's reason" {
   })
 }
 
+test "a stray Escape doesn't lose a choice, even if nothing was typed" {
+  play(() => {
+    tab = study(paradox).editors_tab()
+    tab.click("Publish an edition")
+    tab.click(css("[value=whole]"))
+    tab.press("escape")
+    tab.click("Discard it")
+    for (address, opener) in [("/", "Add a character"), ("/rounds", "Open a round")] {
+      tab.visit(address)
+      tab.click(opener)
+      tab.type("Period to reconstruct", "Old Chinese")
+      tab.press("escape")
+      tab.click("Discard it")
+    }
+  })
+}
+
 test "each dialog asks before it's dismissed, just if something was typed in it" {
   play(() => {
     group = study(["k ang 平"])

@@ -2,7 +2,7 @@
 import test_tabs { BrowserTab, css }
 import server/scenarios { wait }
 import ./main { play }
-import ./scenes { agreed_meeting, docket }
+import ./scenes { agreed_meeting, docket, enter }
 
 with scenarios, test_tabs
 
@@ -66,5 +66,54 @@ test "Escape or a click outside asks first, just while a tick isn't as it was of
     tab.click("Publish 弓 bow")
     tab.click("Cancel")
     expect not tab.is_visible(question) and not tab.is_visible("Cancel")
+  })
+}
+
+type Offer = Int where 0 <= it < 4
+type Step = toggle(Offer) | escape | click_outside | wind_agrees
+type Steps = List<Step> where it.size <= 8
+
+test "no slip loses a tick, and Publish then publishes just the ticked" (steps: Steps) {
+  set_time_limit(3m)
+  play(() => {
+    meeting = agreed_meeting()
+    (glyphs, labels) = (["東", "同", "弓", "風"], boxes + ["Publish 風 wind"])
+    tab = meeting.editor.open_tab(meeting.address())
+    tab.click("Publish together")
+
+    // These have an item for each character that's on offer.
+    var offered: List<Bool> = [true, true, true], ticks = copy offered
+    for step in steps + [Step.escape] {
+      match step {
+        :toggle(at) => if at < ticks.size {
+          tab.click(labels[at])
+          ticks[at] = not ticks[at]
+        }
+        :wind_agrees => if ticks.size == 3 {
+          enter(meeting.scholars[0], meeting.character("風"), "p uŋ 平")
+          wait(15s)
+          offered.push(false)
+          ticks.push(false)
+        }
+        :escape | :click_outside => {
+          if step is :escape { tab.press("escape") } else { click_outside(tab) }
+          expect tab.is_visible(question) == (ticks != offered)
+          if ticks != offered {
+            tab.click("Keep writing")
+          } else {
+            tab.click("Publish together")
+            offered.fill(true)
+            ticks.fill(true)
+          }
+        }
+      }
+
+      for at, is_ticked in ticks { expect tab.is_checked(labels[at]) == is_ticked }
+      expect meeting.published() == ""
+    }
+
+    if ticks.has(true) { tab.click("Publish") }
+    expect meeting.published()
+      == List.filled_by(ticks.size, at => if ticks[at] { glyphs[at] } else { "" }).join("")
   })
 }
