@@ -61,7 +61,7 @@ None.
 - An edition shows its supporters' evidence, as well as its dissenters'.
 - If a reading changes while the editor has its character's screen open, their next Publish is stopped once.
 - In either dialog for publishing, only its Publish button publishes, and the focus doesn't start there. Enter on a tick box or a choice does nothing, and Space ticks or picks it.
-- Escape or a click outside a dialog asks before it discards what was entered. Cancel doesn't ask.
+- Escape or a click outside a dialog asks before it discards what was entered. In Publish together, that's any tick that the editor has left other than as it was offered, even if its character has since left the list. Cancel doesn't ask.
 - A symbol key adds to the end of its part, wherever the caret is.
 - An edition's label and counts are about the readings that it holds, even if a scholar enters the assembled reading later.
 - Spellings that look alike, such as `g` and `ɡ`, or `k'` and `k’`, get a warning, and are still counted apart. src/look.stet lists the doubles that the app knows.

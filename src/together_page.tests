@@ -69,6 +69,23 @@ test "Escape or a click outside asks first, just while a tick isn't as it was of
   })
 }
 
+test "a refusal changes nothing about whether Escape asks" {
+  play(() => {
+    meeting = agreed_meeting()
+    tab = meeting.editor.open_tab(meeting.address())
+    tab.click("Publish together")
+    has_unticked = each(false, true)
+    if has_unticked { tab.click("Publish 弓 bow") }
+    _ = meeting.editor.send(meeting.taking_out("東"))
+    enter(meeting.scholars[0], meeting.character("同"), "d uŋ 平")
+    tab.click("Publish")
+    expect tab.has_text(css(".form-error"), "since 東 “east” and 同 “same” changed")
+    tab.press("escape")
+    expect tab.is_visible(question) == has_unticked
+    expect has_unticked or not tab.is_visible("Cancel")
+  })
+}
+
 type Offer = Int where 0 <= it < 4
 type Step = toggle(Offer) | escape | click_outside | wind_agrees
 type Steps = List<Step> where it.size <= 8

@@ -1,13 +1,14 @@
 // A dialog around a form. Escape or a click outside may be a slip, so those ask before they throw
-// away what was typed.
+// away what was entered.
 import form_state
 import widgets/dialog
 
-pub view FormDialog(form_id: Str, on.close, children: view(), ...dialog) {
+// A form that keeps its entries in vars of its own has to say whether it `is_changed`.
+pub view FormDialog(form_id: Str, is_changed: Bool? = none, on.close, children: view(), ...dialog) {
   action dismiss() {
     skip if running
 
-    if not form_state.is_dirty(form_id)
+    if not (is_changed else form_state.is_dirty(form_id))
         or await dialog.confirm(
           "Discard what you've entered?",
           accept: "Discard it",

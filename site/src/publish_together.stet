@@ -25,6 +25,7 @@ fn tick(item: Item) -> Tick { Tick { word: item.word, fingerprint: item.fingerpr
 
 pub view PublishTogetherDialog(id: Str, offered: List<Item>, on.close) {
   var ticks = Map.of(offered, item => (item.id, tick(item)))
+  var preticked_ids = offered.map(item => item.id)  // The ticks that the editor didn't make.
   var changed_ids = List<Text>()
 
   // Straight after a refusal, this has the new list, while `offered` is as it was last drawn.
@@ -45,6 +46,8 @@ pub view PublishTogetherDialog(id: Str, offered: List<Item>, on.close) {
         if @changed_ids.has(item.id) { @ticks[item.id] = tick(item) }
       }
 
+      // A tick that the refusal took away isn't the editor's untick.
+      @preticked_ids.retain(it => @ticks.has(it) or not @changed_ids.has(it))
       fail calls.invalid(
         "Nothing was published, since {locale.list(names)} changed after you looked. Check the list, and publish again."
       )
@@ -56,6 +59,7 @@ pub view PublishTogetherDialog(id: Str, offered: List<Item>, on.close) {
 
   <FormDialog
     form_id="together"
+    is_changed={@ticks.keys().sorted() != @preticked_ids.sorted()}
     aria-label="Agreed characters"
     class="together"
     on.close={on.close()}
