@@ -1,6 +1,7 @@
 import calls { Seen }
-import test_tabs { BrowserTab, css }
+import test_tabs { BrowserTab, becomes_true, css }
 import server/scenarios { wait }
+import ./account { joined }
 import ./characters
 import ./main { play }
 import ./readings
@@ -216,5 +217,51 @@ test "nothing can be pasted during a slow save, whose end would wipe it" {
     tab.set_network(:ok)
     wait(20s)
     expect tab.is_enabled("Paste readings") and tab.is_visible("0 unsaved rows")
+  })
+}
+
+fn wind_and_middle() -> Meeting {
+  editor = joined("ed", :editor)
+  id = open_round(editor, ["風→wind", "中→middle"])
+  Meeting { editor, id, scholars: [joined("s1", :scholar)] }
+}
+
+test "a paste that follows a slow Save stays, and the next Save takes it" {
+  play(() => {
+    meeting = wind_and_middle()
+    (tab, s1) = (worksheet_of(meeting), meeting.scholars[0])
+    type_row(tab, "風 wind", "p|uŋ|平|")
+    tab.set_network(:late_reply(8s), only: "/_calls/worksheet/sheet")
+    tab.click("Save")
+    expect becomes_true(20s, () => tab.is_enabled("Paste readings"))
+    paste_lines(tab, ["中→middle→ʈ→juwŋ→平→陟弓切"])
+    wait(20s)
+    expect meeting.saved_by(s1) == ["風 p uŋ 平"]
+    expect shown(tab, "中 middle") == "ʈ|juwŋ|平|陟弓切" and tab.is_visible("1 unsaved row")
+    tab.click("Handbook")
+    expect tab.browser_messages().join("").contains("Leave without saving your worksheet?")
+    tab.click("Save")
+    expect meeting.saved_by(s1) == ["風 p uŋ 平", "中 ʈ juwŋ 平 陟弓切"]
+  })
+}
+
+test "a symbol key that's pressed during a slow Save stays, even in the row that's being saved" {
+  play(() => {
+    meeting = wind_and_middle()
+    (tab, s1) = (worksheet_of(meeting), meeting.scholars[0])
+    type_row(tab, "風 wind", "p|u|平|")
+    tab.set_network(:late_reply(5s))
+    tab.click("Save")
+    for word in ["風 wind", "中 middle"] {
+      tab.focus("Final of {word}")
+      tab.click("Add ŋ to the final")
+    }
+
+    wait(20s)
+    expect meeting.saved_by(s1) == ["風 p u 平"] and tab.is_visible("2 unsaved rows")
+    expect shown(tab, "風 wind") == "p|uŋ|平|" and shown(tab, "中 middle") == "|ŋ||"
+    type_row(tab, "中 middle", "|||")
+    tab.click("Save")
+    expect marked(tab).is_empty() and meeting.saved_by(s1) == ["風 p uŋ 平"]
   })
 }
