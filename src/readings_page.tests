@@ -72,6 +72,26 @@ test "a reading is saved once, whatever the network does" {
   })
 }
 
+test "a symbol that's added during a slow save stays in the form, for the next save" {
+  set_time_limit(2m)
+  play(() => {
+    is_first = each(true, false)
+    group = study(["k a 平"])
+    tab = (if is_first { joined("bo", :scholar) } else { group.scholars[0] }).open_tab(
+      group.address()
+    )
+    if not is_first { tab.click("Change") }
+    fill(tab, "p", "u", "平")
+    tab.set_network(:late_reply(5s))
+    tab.click("Save my reading")
+    tab.click("Add ŋ to the final")
+    wait(20s)
+    expect tab.value("Final 韻母") == "uŋ" and tab.texts(css(".by-whole .syllable")).has("p u 平")
+    tab.click("Save my reading")
+    expect tab.texts(css(".own-reading .syllable")) == ["p uŋ 平"]
+  })
+}
+
 test "a change from another device isn't overwritten without asking" {
   play(() => {
     group = study(["k ang 平"])

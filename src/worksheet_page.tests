@@ -265,3 +265,65 @@ test "a symbol key that's pressed during a slow Save stays, even in the row that
     expect marked(tab).is_empty() and meeting.saved_by(s1) == ["風 p uŋ 平"]
   })
 }
+
+type Way = keyboard | symbol_key | paste_in_cell | paste_of_lines
+
+// Adds ŋ to the row's final, as soon as the page allows, and returns the cells that should show.
+fn add_to_final(tab: BrowserTab, way: Way, word: Str) -> Text {
+  var cells = shown(tab, word).split('|').list().map(cell => Text(cell))
+  cells[1] += "ŋ"
+  tab.focus("Final of {word}")
+  tab.press("end")
+  match way {
+    :keyboard => tab.press("ŋ")
+    :symbol_key => tab.click("Add ŋ to the final")
+    :paste_in_cell => tab.paste("Final of {word}", "ŋ")
+    :paste_of_lines => {
+      expect becomes_true(1m, () => tab.is_enabled("Paste readings"))
+      paste_lines(tab, ["{word.replace(" ", "→")}→{cells.join("→")}"])
+    }
+  }
+
+  cells.join("|")
+}
+
+type Trouble = late_request | late_reply | lost_reply | late_read_back | no_read_back
+
+fn meet(tab: BrowserTab, trouble: Trouble) {
+  read_back = "/_calls/worksheet/sheet"
+  match trouble {
+    :late_request => tab.set_network(:late_request(5s))
+    :late_reply => tab.set_network(:late_reply(5s))
+    :lost_reply => tab.set_network(:lost_reply(2))
+    :late_read_back => tab.set_network(:late_reply(8s), only: read_back)
+    :no_read_back => tab.set_network(:lost_reply(100), only: read_back)
+  }
+}
+
+test "whatever is entered after Save stays, in any row and on any network, for the next Save" {
+  set_time_limit(3m)
+  (way, trouble) = (each(Way.all), each(Trouble.all))
+  play(() => {
+    meeting = new_meeting(1)
+    s1 = meeting.scholars[0]
+    enter(s1, meeting.character("同"), "d u 平")
+    tab = worksheet_of(meeting)
+    type_row(tab, "東 east", "t|u|平|")
+    type_row(tab, "弓 bow", "k|u|平|")
+    meet(tab, trouble)
+    tab.click("Save")
+
+    // One row is being saved, one was saved before, and one is empty.
+    words = ["東 east", "同 same", "中 middle"]
+    entered = words.map(word => add_to_final(tab, way, word))
+    wait(45s)
+    expect words.map(word => shown(tab, word)) == entered and tab.is_visible("3 unsaved rows")
+    expect meeting.saved_by(s1) == ["東 t u 平", "同 d u 平", "弓 k u 平"]
+
+    tab.set_network(:ok)
+    type_row(tab, "中 middle", "ʈ|ŋ|平|")
+    tab.click("Save")
+    expect meeting.saved_by(s1) == ["東 t uŋ 平", "同 d uŋ 平", "弓 k u 平", "中 ʈ ŋ 平"]
+    expect marked(tab).is_empty() and tab.is_visible("0 unsaved rows")
+  })
+}
