@@ -45,6 +45,7 @@ None.
 - Opening a round, saving a worksheet and publishing together each happen whole or not at all.
 - A round saves no reading or edition that the same person couldn't have saved one character at a time.
 - A worksheet never withdraws a reading.
+- A worksheet's Save never drops what the scholar entered after pressing it.
 - Characters are published together only when the editor presses Publish, and then just the ticked ones.
 - Publishing together gives only first editions, with no reason, of ticked characters whose counts agree.
 
@@ -63,6 +64,7 @@ None.
 - In either dialog for publishing, only its Publish button publishes, and the focus doesn't start there. Enter on a tick box or a choice does nothing, and Space ticks or picks it.
 - Escape or a click outside a dialog asks before it discards what was entered. In Publish together, that's any tick that the editor has left other than as it was offered, even if its character has since left the list. Cancel doesn't ask.
 - A symbol key adds to the end of its part, wherever the caret is.
+- On a character's own screen, the form takes no entries while it's being saved. Its symbol keys are disabled, and a notice quotes whatever is typed or pasted meanwhile.
 - An edition's label and counts are about the readings that it holds, even if a scholar enters the assembled reading later.
 - Spellings that look alike, such as `g` and `ɡ`, or `k'` and `k’`, get a warning, and are still counted apart. src/look.stet lists the doubles that the app knows.
 - Nobody can take a name that someone else has, even in another case, with other spaces between its words, with invisible characters or with those doubles. A name is refused if it has an invisible character other than a plain space, a joiner or a variation selector. An admin whom the settings add is called Admin, or else Admin 2 and so on.
@@ -84,6 +86,7 @@ None.
 - A worksheet's paste finds rows by word, compared as when adding a character, and saves nothing. If any line has no row, repeats a word or hasn't 5 or 6 cells, each is named and nothing is filled.
 - A pasted line with no evidence cell keeps its row's evidence. An empty sixth cell clears it.
 - A worksheet shows the readings as they were when it was opened or last saved. Save marks each changed row that's invalid, was changed elsewhere since, or whose character has been removed or taken out, and all that's typed stays, even if the round was emptied. A row that was changed elsewhere then shows what's saved, and the next Save replaces that.
+- What's typed, pasted into a cell or added by a symbol key after Save is pressed stays as an unsaved row, even if that row is being saved or has left the round. The next Save doesn't call the last one a change made elsewhere. Save and Paste readings are disabled until a Save is wholly over.
 - A change elsewhere doesn't stop a Save if the scholar didn't touch that row. The other change stands, and the worksheet shows it after the Save.
 - A row is empty, and is skipped, only if its evidence is empty too. Leaving with unsaved rows asks first, and a reload may not bring them back. The worksheet still works after its round is closed.
 - The agenda has differing counts first, then ties, agreements and characters with no readings, each in the round's order.

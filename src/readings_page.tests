@@ -72,23 +72,19 @@ test "a reading is saved once, whatever the network does" {
   })
 }
 
-test "a symbol that's added during a slow save stays in the form, for the next save" {
-  set_time_limit(2m)
+test "during a slow save the symbol keys are shown as disabled, and any typing is quoted" {
   play(() => {
-    is_first = each(true, false)
-    group = study(["k a 平"])
-    tab = (if is_first { joined("bo", :scholar) } else { group.scholars[0] }).open_tab(
-      group.address()
-    )
-    if not is_first { tab.click("Change") }
+    tab = joined("ann", :scholar).open_tab(study([]).address())
     fill(tab, "p", "u", "平")
     tab.set_network(:late_reply(5s))
     tab.click("Save my reading")
-    tab.click("Add ŋ to the final")
+    expect tab.count(css(".keys button")) > 0 and tab.count(css(".keys button:enabled")) == 0
+    tab.press_in("Final 韻母", "x")
     wait(20s)
-    expect tab.value("Final 韻母") == "uŋ" and tab.texts(css(".by-whole .syllable")).has("p u 平")
-    tab.click("Save my reading")
-    expect tab.texts(css(".own-reading .syllable")) == ["p uŋ 平"]
+    expect tab.texts(css(".own-reading .syllable")) == ["p u 平"] and tab.screen().contains("“x”")
+    tab.click("Change")
+    tab.click("Add ŋ to the final")
+    expect tab.value("Final 韻母") == "uŋ"
   })
 }
 

@@ -207,7 +207,7 @@ test "on a phone, every field fits the screen, and there are keys for the symbol
   })
 }
 
-test "nothing can be pasted during a slow save, whose end would wipe it" {
+test "nothing can be pasted until a slow Save is over" {
   play(() => {
     tab = worksheet_of(new_meeting(1))
     type_row(tab, "東 east", "t|uwŋ|平|")
@@ -312,6 +312,7 @@ test "whatever is entered after Save stays, in any row and on any network, for t
     type_row(tab, "弓 bow", "k|u|平|")
     meet(tab, trouble)
     tab.click("Save")
+    expect trouble is :no_read_back or tab.is_disabled("Save")
 
     // One row is being saved, one was saved before, and one is empty.
     words = ["東 east", "同 same", "中 middle"]
@@ -325,5 +326,75 @@ test "whatever is entered after Save stays, in any row and on any network, for t
     tab.click("Save")
     expect meeting.saved_by(s1) == ["東 t uŋ 平", "同 d uŋ 平", "弓 k u 平", "中 ʈ ŋ 平"]
     expect marked(tab).is_empty() and tab.is_visible("0 unsaved rows")
+  })
+}
+
+test "a row that's put back or emptied during a slow Save stays so, and leaving asks first" {
+  play(() => {
+    meeting = wind_and_middle()
+    s1 = meeting.scholars[0]
+    enter(s1, meeting.character("風"), "p u 平")
+    tab = worksheet_of(meeting)
+    paste_lines(tab, ["風→wind→f→u→平", "中→middle→ʈ→u→平"])
+    meet(tab, :late_reply)
+    tab.click("Save")
+    tab.type("Initial of 風 wind", "p")
+    type_row(tab, "中 middle", "|||")
+    tab.click("Handbook")
+    wait(20s)
+    expect tab.browser_messages().join("").contains("Leave without saving your worksheet?")
+    expect shown(tab, "風 wind") == "p|u|平|" and shown(tab, "中 middle") == "|||"
+    tab.click("Save")
+    expect meeting.saved_by(s1) == ["風 p u 平", "中 ʈ u 平"]
+  })
+}
+
+test "a row that's entered during a slow Save is still marked for what happened elsewhere" {
+  play(() => {
+    meeting = new_meeting(1)
+    (tab, s1) = (worksheet_of(meeting), meeting.scholars[0])
+    type_row(tab, "東 east", "t|u|平|")
+    for glyph in ["同", "弓"] { enter(s1, meeting.character(glyph), "k u 平") }
+    for glyph in ["風", "中"] { _ = meeting.editor.send(meeting.taking_out(glyph)) }
+    meet(tab, :late_reply)
+    tab.click("Save")
+    for word in ["弓 bow", "風 wind"] { type_row(tab, word, "p|u|平|") }
+    tab.focus("Tone of 中 middle")
+    wait(20s)
+    expect tab.texts(css(".hanzi")) == ["東", "同", "弓", "風", "空"]
+    expect shown(tab, "同 same") == "k|u|平|" and not tab.is_visible("Add 平 to the tone")
+    tab.double_click("Save")
+    expect marked(tab) == ["弓", "風"] and shown(tab, "風 wind") == "p|u|平|"
+    expect tab.texts(css(".elsewhere")) == ["Saving again replaces k u 平"]
+  })
+}
+
+test "a slow refusal leaves the typing and the focus where they are" {
+  play(() => {
+    tab = worksheet_of(wind_and_middle())
+    type_row(tab, "風 wind", "p||平|")
+    type_row(tab, "中 middle", "ʈ|u|平|")
+    tab.set_network(:late_request(5s))
+    tab.press_in("Final of 中 middle", "enter")
+    entered = add_to_final(tab, :keyboard, "中 middle")
+    wait(20s)
+    expect marked(tab) == ["風"] and shown(tab, "中 middle") == entered
+    expect tab.is_focused("Final of 中 middle")
+  })
+}
+
+test "a refusal doesn't take the last Save for a change elsewhere, even if it wasn't read back" {
+  play(() => {
+    meeting = wind_and_middle()
+    tab = worksheet_of(meeting)
+    meet(tab, :no_read_back)
+    for final in ["u", "u ŋ", "uŋ"] {
+      type_row(tab, "風 wind", "p|{final}|平|")
+      tab.click("Save")
+      wait(45s)
+      expect tab.count(css(".elsewhere")) == 0
+    }
+
+    expect meeting.saved_by(meeting.scholars[0]) == ["風 p uŋ 平"]
   })
 }

@@ -7,6 +7,7 @@ import widgets/list_keys
 import ../../share/count
 import ../../share/plurality { ranked, votes_for }
 import ../../share/reading { Ballot, Part, Reading, Slot }
+import ../../src/readings
 
 table symbols(slot: Slot) -> Str {
   :initial => "∅ ʔ ʰ ʷ ʲ ˤ ŋ ɲ ɳ ʈ ɖ ʂ ʐ ɕ ʑ ʃ ʒ ɣ ɦ"
@@ -54,6 +55,7 @@ view PartField(slot: Slot, edit part: Draft<Part>, ballots: List<Ballot>) {
     </label>
     <SymbolKeys
       slot={slot}
+      is_disabled={not Server.readings.save.pending.is_empty()}  // A waiting form drops presses.
       on.press={
         editing.enter(edit @part, "{@part.text()}{value}")
         Window.focus("part-{slot.name}")
@@ -63,7 +65,7 @@ view PartField(slot: Slot, edit part: Draft<Part>, ballots: List<Ballot>) {
 }
 
 // Tab stops at just one key, and the arrows move among them.
-pub view SymbolKeys(slot: Slot, on.press: Text) {
+pub view SymbolKeys(slot: Slot, is_disabled: Bool = false, on.press: Text) {
   live keys = symbols(slot).split(' ').list().map(symbol => Text(symbol))
 
   fn move_from(at: Size, move: list_keys.Move) {
@@ -76,6 +78,7 @@ pub view SymbolKeys(slot: Slot, on.press: Text) {
       <button
         type="button"
         id="key-{slot.name}-{i}"
+        disabled={is_disabled}
         tabindex={if i == 0 { 0 } else { -1 }}
         aria-label="Add {symbol} to the {slot.name}"
         on.click={on.press(symbol)}

@@ -26,9 +26,36 @@ pub fn Row.fill(edit self, filling: Filling) {
 }
 
 // A marked row shows what's saved now, so the next Save may replace that.
-pub fn Row.mark(edit self, problem: Text?, saved: SavedRow?) {
-  @problem = problem
-  if problem is not none and saved is some(now) and now.own != @was {
-    (@was, @was_overtaken) = (now.own, true)
+pub fn Row.catch_up(edit self, own: Proposal?) {
+  if @problem is not none and own != @was { (@was, @was_overtaken) = (own, true) }
+}
+
+// A Save was accepted, and `sent` is what it had for this row. That's now the saved reading, even
+// if it can't be read back.
+pub fn Row.note_saved(edit self, sent: Cells?) {
+  claim @cells == old @cells
+  claim if sent is some(cells) { Cells.showing(@was) == cells } else { @was == old @was }
+
+  (@problem, @was_overtaken) = (none, false)
+  if sent is some(cells) { @was = cells.proposal() else panic("the server accepted them") }
+}
+
+// The rows once a Save has been read back. `pressed` has them as they were when it was pressed.
+pub fn read_back(rows: Map<Text, Row>, pressed: Map<Text, Row>, saved: [SavedRow]) -> Map<Text, Row> {
+  // A row that has had anything entered since then stays as it is, even if it has left the round.
+  claim every id, row in rows {
+    if pressed.get(id)?.cells != row.cells { result.get(id) == row }
   }
+
+  fresh = fresh_rows(saved)
+  var kept = Map<Text, Row>()
+  for id, row in rows {
+    if pressed.get(id)?.cells != row.cells {
+      kept[id] = row
+    } else if fresh.get(id) is some(fresh_row) {
+      kept[id] = fresh_row
+    }
+  }
+
+  kept
 }

@@ -3,13 +3,13 @@ import icons { Icon }
 import router
 import widgets/toasts
 import ../../share/reading { Slot }
-import ../../src/worksheet { Filling, TypedRow }
+import ../../src/worksheet { Filling, SavedRow, TypedRow }
 import ./form_dialog { FormDialog }
 import ./layout { Shell }
 import ./part_fields { SymbolKeys }
 import ./paste_field { PasteField }
 import ./refusals { problems_by_id }
-import ./worksheet_rows { fresh_rows }
+import ./worksheet_rows { fresh_rows, read_back }
 import ./worksheet_table { WorksheetTable }
 
 view WorksheetScreen(id: Text) at "/rounds/{id}/worksheet" in Shell {
@@ -22,14 +22,19 @@ view WorksheetScreen(id: Text) at "/rounds/{id}/worksheet" in Shell {
   live marked_count = @rows.count((_, row) => row.problem is not none)
 
   task guard_leaving {
-    run while @unsaved_count > 0
+    // Until a Save is answered, a row that's put back as it was doesn't count as unsaved.
+    run while @unsaved_count > 0 or not Server.worksheet.save.pending.is_empty()
 
     await router.ask_before_leaving("Leave without saving your worksheet?")
   }
 
-  fn save() {
+  // The form doesn't await this, since a form that's waiting takes no typing.
+  action save() {
+    skip if running
+
+    pressed = copy @rows
     var changed = Map<Text, TypedRow>()
-    for row_id, row in @rows {
+    for row_id, row in pressed {
       if row.is_unsaved() {
         changed[row_id] = TypedRow { was: row.was, cells: row.cells }
       }
@@ -38,20 +43,20 @@ view WorksheetScreen(id: Text) at "/rounds/{id}/worksheet" in Shell {
     await Server.worksheet.save(id, changed) catch refusal {
       problems = problems_by_id(refusal)
       first_id = refusal.field else fail refusal
-      for row_id in @rows.keys() {
-        @rows[row_id].mark(problems.get(row_id), @sheet?.rows.first_where(it => it.id == row_id))
-      }
-
-      Window.focus("cell-initial-{first_id}")
+      if @rows == pressed { Window.focus("cell-initial-{first_id}") }  // or they're still typing
+      for row_id in @rows.keys() { @rows[row_id].problem = problems.get(row_id) }
+      for saved in await saved_rows() { @rows[saved.id].catch_up(saved.own) }
       return
     }
 
+    for row_id in @rows.keys() { @rows[row_id].note_saved(changed.get(row_id)?.cells) }
     toasts.show("Saved {changed.size.with_noun("reading", "readings")}.", kind: :success)
-
-    // If the screen's own refresh has failed, `@sheet` would bring the old readings back.
-    saved = await Server.worksheet.sheet(id)
-    (@rows, @current) = (fresh_rows(saved?.rows else []), none)
+    saved = await saved_rows()
+    @rows = read_back(@rows, pressed, saved)
   }
+
+  // If the screen's own refresh has failed, `@sheet` would bring the old readings back.
+  fn saved_rows() -> List<SavedRow> { (await Server.worksheet.sheet(id))?.rows else [] }
 
   if @rows.is_empty() {
     <meta name="http-status" content="404"/>
@@ -68,14 +73,14 @@ view WorksheetScreen(id: Text) at "/rounds/{id}/worksheet" in Shell {
         "Parts are compared as exact text. Write ∅ for one that's absent. An empty row is skipped, and withdraws nothing."
       </p>
     </hgroup>
-    <button disabled={not Server.worksheet.save.pending.is_empty()} on.click={@is_pasting = true}>
+    <button disabled={save.running} on.click={@is_pasting = true}>
       <Icon name={icons.clipboard_paste}/>"Paste readings"
     </button>
   </header>
-  <form key={id} on.submit={await save()}>
+  <form key={id} on.submit={save()}>
     <WorksheetTable rows={edit @rows} on.enter_part={@current = value}/>
     <footer class="saving">
-      if @current is some((row_id, slot)) {
+      if @current is some((row_id, slot)) and @rows.has(row_id) {
         <SymbolKeys
           slot={slot}
           on.press={
@@ -84,7 +89,7 @@ view WorksheetScreen(id: Text) at "/rounds/{id}/worksheet" in Shell {
           }
         />
       }
-      <button class="primary">"Save"</button>
+      <button class="primary" aria-disabled={save.running}>"Save"</button>
       <span class="muted">{@unsaved_count.with_noun("unsaved row", "unsaved rows")}</span>
       if @marked_count > 0 {
         <span class="danger" role="alert">
