@@ -1,7 +1,9 @@
 // The search boxes of Characters and Rounds.
 import test_tabs { BrowserTab, css }
-import server/scenarios { wait }
+import server/scenarios { TestClient, wait }
+import ../share/word { Glyph, Meaning }
 import ./account { joined }
+import ./characters
 import ./main { play }
 import ./scenes { add_character }
 
@@ -27,5 +29,41 @@ test "a character is found by its other forms, and is shown as it was saved" {
     expect found(tab, "\u{fa0c}") == ["\u{5140} high"]
     expect found(tab, "葛\u{e0100}") == ["葛 vine"]
     expect found(tab, "乐") == ["乐 music"]
+    expect found(tab, "high \u{fa0c}").size == 1 and found(tab, "joy \u{fa0c}").is_empty()
   })
+}
+
+// Plain and compatibility forms, of both planes, with and without selectors of both kinds, and some
+// characters that are merely related.
+const forms: [Glyph] = [
+  "\u{6a02}", "\u{f914}", "\u{f95c}", "\u{6a02}\u{fe00}", "\u{f914}\u{e0101}", "乐", "楽",
+  "\u{4e3d}", "\u{2f800}", "\u{20122}", "\u{2f803}", "葛", "葛\u{e0100}", "葛\u{e0101}", "\u{fa0e}",
+]
+
+test "a search for one form finds another exactly when adding calls them the same" {
+  set_time_limit(3m)
+  play(() => {
+    ed = joined("ed", :editor)
+    for i, form in forms { _ = add_character(ed, form, "sense {i}") }
+    tab = ed.open_tab("/")
+    searches = forms.map(form => found(tab, form))
+    tab.close()
+    for i, listed in forms {
+      for j, typed in forms {
+        is_same = is_refused(ed, typed, "sense {i}")
+        expect (listed, typed, searches[j].has("{listed} sense {i}")) == (listed, typed, is_same)
+      }
+    }
+  })
+}
+
+// Whether adding this word is refused as a repeat. It leaves the list as it was.
+fn is_refused(editor: TestClient, glyph: Glyph, meaning: Meaning) -> Bool {
+  id = add_character(editor, glyph, meaning) catch e {
+    expect e.message.contains("already listed")
+    return true
+  }
+
+  editor.send(Server.characters.remove(id))
+  false
 }
