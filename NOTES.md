@@ -52,6 +52,7 @@ None.
 ## Other rules that a user would notice
 - A part is 1 to 24 characters, saved as typed. One that has a space or an invisible character is refused, since it would split a vote unseen. A part that's absent is written `∅`.
 - A character can be listed again with another meaning or period, but not with the same ones. A compatibility form or a variation selector doesn't make it another character, and meanings are compared as names are.
+- Search finds a character by every form that adding treats as the same, whichever was listed. Its row shows the form that was saved.
 - A scholar's readings still count after their account is disabled or their role changes. One who becomes an editor can't change them.
 - The editor is shown who hasn't entered a reading, and decides when to publish.
 - An admin decides who is a scholar and can also publish, and nobody watches them. A group that minds should keep its admin and its editor apart.
@@ -66,7 +67,7 @@ None.
 - A symbol key adds to the end of its part, wherever the caret is.
 - On a character's own screen, the form takes no entries while it's being saved. Its symbol keys are disabled, and a notice quotes whatever is typed or pasted meanwhile.
 - An edition's label and counts are about the readings that it holds, even if a scholar enters the assembled reading later.
-- Spellings that look alike, such as `g` and `ɡ`, or `k'` and `k’`, get a warning, and are still counted apart. src/look.stet lists the doubles that the app knows.
+- Spellings that look alike, such as `g` and `ɡ`, or `k'` and `k’`, get a warning, and are still counted apart. share/look.stet lists the doubles that the app knows.
 - Nobody can take a name that someone else has, even in another case, with other spaces between its words, with invisible characters or with those doubles. A name is refused if it has an invisible character other than a plain space, a joiner or a variation selector. An admin whom the settings add is called Admin, or else Admin 2 and so on.
 - An edition keeps the names that people had when it was published. Anyone may take a name that another has given up.
 - A name whose double the app doesn't know passes, as `Βo` with a Greek capital does beside `Bo`. Names that were saved before a check was added stay.

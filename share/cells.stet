@@ -10,8 +10,12 @@ pub fn Cells.showing(saved: Proposal?) -> Cells {
 
 // Returns none if they aren't a valid reading.
 pub fn Cells.proposal(self) -> Proposal? {
-  reading =
-    Reading { initial: try Part.of(@initial), final: try Part.of(@final), tone: try Part.of(@tone) }
+  reading = Reading {
+    initial: try Part.of(@initial),
+    final: try Part.of(@final),
+    tone: try Part.of(@tone),
+  }
+
   Proposal { reading, evidence: try Evidence.of(@evidence) }
 }
 

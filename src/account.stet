@@ -4,7 +4,7 @@ import server/backend { Password, Session, Tx, User }
 import ../share/roles
 import ../share/roles { Role }
 import ../share/visible { is_invisible, says_something }
-import ./look { look_of }
+import ../share/look { look_of }
 import ./state { database, State }
 
 pub type UserName = state.UserName

@@ -6,7 +6,7 @@ import ../share/reading { Ballot, Proposal }
 import ../share/visible { says_something }
 import ../share/word { Sources, Word }
 import ./access
-import ./look { look_of }
+import ../share/look { look_of }
 import ./lookalikes
 import ./lookalikes { Lookalikes }
 import ./state { Character, State }

@@ -4,7 +4,7 @@ import fields
 import ../share/count
 import ../share/plurality { ranked }
 import ../share/reading { Ballot, Slot }
-import ./look { look_of }
+import ../share/look { look_of }
 
 pub data Lookalikes { slot: Slot, spellings: List<Text> }
 

@@ -1,7 +1,7 @@
 // Lines that were pasted from a spreadsheet. Nothing is trimmed or unquoted, since a space, a quote
 // or an apostrophe changes a reading.
 import calls
-import ./look { WordLook, look_of_word }
+import ../share/look { WordLook, look_of_word }
 
 pub data Line { number: Int, cells: List<Text> }
 

@@ -4,7 +4,7 @@ import server/backend { Tx, User }
 import ../share/visible { says_something }
 import ../share/word { Glyph, Meaning, Period, Word }
 import ./access
-import ./look { WordLook, look_of_word }
+import ../share/look { WordLook, look_of_word }
 import ./paste
 import ./paste { BadLine, Line }
 import ./state { Character, Place, Round, State, Title }

@@ -6,7 +6,7 @@ import ../share/cells { Cells }
 import ../share/reading { Evidence, Part, Proposal, Reading, Slot }
 import ../share/word { Word }
 import ./access
-import ./look { look_of_word }
+import ../share/look { look_of_word }
 import ./paste
 import ./paste { BadLine }
 import ./readings

@@ -1,15 +1,47 @@
 // The columns of the list of characters.
+import fields
+import unicode
 import extra/data_table { Column, FilterOption, column }
 import ../../share/count { Verdict }
+import ../../share/look { look_of }
 import ../../share/word { Period, Word }
 import ../../src/overview { Listed, Published }
 import ./glyph { Glyph }
 import ./syllable { Outcome }
 
+// A character as the table has it. The table's search only compares text, so `searched_as` has any
+// words of the search that are forms of this character.
+pub data Row {
+  key id: Text,
+  word: Word,
+  searched_as: Text,
+  reading_count: Int?,
+  is_sealed: Bool,
+  verdict: Verdict?,
+  published: Published?,
+}
+
+pub Row is fields.Fields
+
+// The words of a search that could be a character, each with its look.
+pub fn forms_in(search: Str) -> List<(Text, Text)> {
+  words = unicode.words(search).filter(word => not word.is_ascii())
+  words.map(word => (Text(word), look_of(word)))
+}
+
+pub fn row_of(listed: Listed, forms: [(Text, Text)]) -> Row {
+  Listed { id, word, reading_count, is_sealed, verdict, published, .. } = listed
+  own_forms = forms.filter(((_, look)) => look == look_of(word.glyph))
+  searched_as = own_forms.map(((form, _)) => form).join(" ")
+  Row { id, word, searched_as, reading_count, is_sealed, verdict, published }
+}
+
 pub fn columns() -> List<Column> {
   periods = Period.all.map(period => FilterOption { value: period.name, label: period.label })
   [
-    column("word.meaning", "Character", cell_class: "wrap", also_shows: ["word.glyph"]),
+    column("word.meaning", "Character", cell_class: "wrap", also_shows: [
+      "word.glyph", "searched_as",
+    ]),
     column("word.period", "Period", options: periods),
     column("reading_count", "Readings"),
     column("verdict", "Counts today"),
@@ -17,19 +49,19 @@ pub fn columns() -> List<Column> {
   ]
 }
 
-pub view Cell(listed: Listed, field: Str) {
+pub view Cell(row: Row, field: Str) {
   match field {
-    "word.meaning" => <Headword id={listed.id} word={listed.word}/>
-    "word.period" => "{listed.word.period.label}"
-    "reading_count" => if listed.reading_count is some(count) {
+    "word.meaning" => <Headword id={row.id} word={row.word}/>
+    "word.period" => "{row.word.period.label}"
+    "reading_count" => if row.reading_count is some(count) {
       <span class="reading-count">"{count}"</span>
     }
-    "verdict" => if listed.is_sealed {
+    "verdict" => if row.is_sealed {
       <span class="verdict status">"Sealed"</span>
-    } else if listed.verdict is some(verdict) {
+    } else if row.verdict is some(verdict) {
       <VerdictBadge verdict={verdict}/>
     }
-    else => <span class="publication"><Publication published={listed.published}/></span>
+    else => <span class="publication"><Publication published={row.published}/></span>
   }
 }
 

@@ -3,7 +3,7 @@ import icons { Icon }
 import extra/data_table { DataTable, Query }
 import widgets/tabs
 import ../../src/overview { Listed }
-import ./character_cells { Cell, columns }
+import ./character_cells { Cell, columns, forms_in, row_of }
 import ./character_forms { NewCharacterDialog }
 import ./layout { Shell }
 
@@ -43,9 +43,12 @@ view CharactersScreen(
     page_size: @page_size,
   }
 
+  live forms = forms_in(@search)
+  live shelved = @group.characters.filter(listed => @show.holds(listed))
+  live rows = @shelved.map(listed => row_of(listed, @forms))
   live table = data_table.table(
-    @group.characters.filter(listed => @show.holds(listed)),
-    listed => listed.id,
+    @rows,
+    row => row.id,
     columns(),
     @query,
     on.query: (@search, @filter, @sort, @page, @page_size) = value.parts(),
@@ -77,7 +80,7 @@ view CharactersScreen(
   </tabs.Tabs>
   <tabs.Panel id="shelves">
     <DataTable table={@table} label="Characters" empty={@show.if_empty}>
-      view cell(listed, field) { <Cell listed={listed} field={field}/> }
+      view cell(row, field) { <Cell row={row} field={field}/> }
     </DataTable>
   </tabs.Panel>
   if @is_adding { <NewCharacterDialog on.close={@is_adding = false}/> }

@@ -37,11 +37,17 @@ pub fn Row.note_saved(edit self, sent: Cells?) {
   claim if sent is some(cells) { Cells.showing(@was) == cells } else { @was == old @was }
 
   (@problem, @was_overtaken) = (none, false)
-  if sent is some(cells) { @was = cells.proposal() else panic("the server accepted them") }
+  if sent is some(cells) {
+    @was = cells.proposal() else panic("the server accepted them")
+  }
 }
 
 // The rows once a Save has been read back. `pressed` has them as they were when it was pressed.
-pub fn read_back(rows: Map<Text, Row>, pressed: Map<Text, Row>, saved: [SavedRow]) -> Map<Text, Row> {
+pub fn read_back(
+  rows: Map<Text, Row>,
+  pressed: Map<Text, Row>,
+  saved: [SavedRow],
+) -> Map<Text, Row> {
   // A row that has had anything entered since then stays as it is, even if it has left the round.
   claim every id, row in rows {
     if pressed.get(id)?.cells != row.cells { result.get(id) == row }

@@ -1,6 +1,6 @@
 // What a text looks like, to find those that a reader could take for each other.
 import unicode
-import ../share/visible { is_invisible }
+import ./visible { is_invisible }
 
 // The result is only for comparing. A reader can't see an invisible character, or tell one kind of
 // space from another.
