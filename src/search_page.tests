@@ -5,7 +5,9 @@ import ../share/word { Glyph, Meaning }
 import ./account { joined }
 import ./characters
 import ./main { play }
-import ./scenes { add_character }
+import ./scenes {
+  Meeting, add_character, enter, new_meeting, open_round, paradox, publish_as, study,
+}
 
 with scenarios, test_tabs
 
@@ -66,4 +68,60 @@ fn is_refused(editor: TestClient, glyph: Glyph, meaning: Meaning) -> Bool {
 
   editor.send(Server.characters.remove(id))
   false
+}
+
+// 岡's counts differ, and so do 東's, which is in the open round. 馬 agrees, and is the only one
+// that's published. 弓 is tied, and 月 has no readings.
+fn each_standing() -> Meeting {
+  group = study(paradox)
+  (editor, scholars) = (group.editor, group.scholars)
+  meeting = Meeting { editor, id: open_round(editor, ["東→east"]), scholars }
+  for i, spelled in paradox { enter(scholars[i], meeting.character("東"), spelled) }
+  horse = add_character(editor, "馬", "horse")
+  enter(scholars[0], horse, "m æ 上")
+  publish_as(editor, horse, :whole, "")
+  bow = add_character(editor, "弓", "bow")
+  for i, spelled in ["k juwŋ 平", "g iuŋ 去"] { enter(scholars[i], bow, spelled) }
+  _ = add_character(editor, "月", "moon")
+  meeting
+}
+
+test "a character is found by the standing that its row shows to that person" {
+  set_time_limit(2m)
+  play(() => {
+    meeting = each_standing()
+    (tab, members_tab) = (meeting.editor.open_tab("/"), joined("mei").open_tab("/"))
+    for (search, for_editor, for_member) in [
+      ("Differ", "岡 ridge", ""),
+      ("differ", "岡 ridge", ""),
+      ("Sealed", "東 east", ""),
+      ("Agree", "馬 horse", "馬 horse"),
+      ("Tied", "弓 bow", ""),
+      ("None yet", "月 moon", ""),
+      ("split", "", ""),
+    ] {
+      expect found(tab, search).join(", ") == for_editor
+      expect found(members_tab, search).join(", ") == for_member
+    }
+
+    meeting.close()
+    wait(15s)
+    expect found(tab, "Differ") == ["東 east", "岡 ridge"] and found(tab, "Sealed").is_empty()
+  })
+}
+
+// Returns the editor. 東韻 is closed, and 江韻 is open.
+fn two_rounds() -> TestClient {
+  meeting = new_meeting(0)
+  meeting.close()
+  _ = open_round(meeting.editor, ["江→river"], title: "江韻")
+  meeting.editor
+}
+
+test "a round is found by the standing that its row shows" {
+  play(() => {
+    tab = two_rounds().open_tab("/rounds")
+    expect found(tab, "Closed") == ["東韻"]
+    for search in ["open", "sealed"] { expect found(tab, search) == ["江韻"] }
+  })
 }
