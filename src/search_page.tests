@@ -8,6 +8,7 @@ import ./main { play }
 import ./scenes {
   Meeting, add_character, enter, new_meeting, open_round, paradox, publish_as, study,
 }
+import ./rounds
 
 with scenarios, test_tabs
 
@@ -123,5 +124,55 @@ test "a round is found by the standing that its row shows" {
     tab = two_rounds().open_tab("/rounds")
     expect found(tab, "Closed") == ["東韻"]
     for search in ["open", "sealed"] { expect found(tab, search) == ["江韻"] }
+  })
+}
+
+// The code's own names for the standings, and words of the Published column.
+const unsearched_words: [Str] = [
+  "split", "agreed", "readings", "no_readings", "true", "false", "yes", "is_closed", "study",
+  "Entered",
+]
+
+// Tries every word that the list has, and those above. Each has to find just the rows that show it.
+fn check_search(tab: BrowserTab) {
+  names = tab.texts(css(".row-link"))
+  shown = List.filled_by(names.size, i => {
+    cells = css("tbody tr:nth-child({i + 1}) > :not(:has(.publication))")
+    tab.texts(cells).join(" ").lower_ascii()
+  })
+
+  every_standing = "differ agree tied sealed none yet open closed"
+  words = "{shown.join(" ")} {every_standing} {unsearched_words.join(" ")}"
+  for word in Set.of(words.words().list().map(it => it.lower_ascii())) {
+    showing = List.filled_by(names.size, i => i).filter(i => shown[i].contains(word))
+    expect (word, found(tab, word.upper_ascii())) == (word, showing.map(i => names[i]))
+  }
+}
+
+test "on both lists, a word finds exactly the rows that show it to that person" {
+  set_time_limit(3m)
+  play(() => {
+    meeting = each_standing()
+    meeting.editor.send(
+      Server.rounds.close(open_round(meeting.editor, ["江→river"], title: "江韻"))
+    )
+    check_search(
+      each(
+        meeting.editor.open_tab("/"),
+        meeting.scholars[0].open_tab("/"),
+        joined("mei").open_tab("/"),
+        meeting.editor.open_tab("/rounds"),
+      )
+    )
+  })
+}
+
+test "the standings sort in their own order, with the hidden last, and have no filter" {
+  play(() => {
+    tab = each_standing().editor.open_tab("/?sort=verdict")
+    expect tab.texts(css(".verdict")) == ["None yet", "Agree", "Differ", "Tied", "Sealed"]
+    tab.click("Counts today")
+    expect tab.texts(css(".verdict")) == ["Tied", "Differ", "Agree", "None yet", "Sealed"]
+    expect not tab.is_visible("Filter by Counts today")
   })
 }
