@@ -25,6 +25,7 @@ None.
 - Nobody but the scholar can enter, alter or remove their reading.
 - A reading is never moved to another word: a character's form, meaning and period don't change, and it can't be removed while it has a reading or an edition.
 - A member sees none of a character's readings or counts until it's published. From then on they see all of its readings, even later ones.
+- Search tells nobody anything that their list doesn't show them.
 
 **Publishing**
 - Only an editor or an admin publishes, and never a reading that won neither count.
@@ -53,6 +54,7 @@ None.
 - A part is 1 to 24 characters, saved as typed. One that has a space or an invisible character is refused, since it would split a vote unseen. A part that's absent is written `∅`.
 - A character can be listed again with another meaning or period, but not with the same ones. A compatibility form or a variation selector doesn't make it another character, and meanings are compared as names are.
 - Search finds a character by every form that adding treats as the same, whichever was listed. Its row shows the form that was saved.
+- On Characters and Rounds, search finds a row by the standing that it shows to that person, in upper or lower case, and by no other word for it. The Published column isn't searched. A column that the person has hidden still is.
 - A scholar's readings still count after their account is disabled or their role changes. One who becomes an editor can't change them.
 - The editor is shown who hasn't entered a reading, and decides when to publish.
 - An admin decides who is a scholar and can also publish, and nobody watches them. A group that minds should keep its admin and its editor apart.

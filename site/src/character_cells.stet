@@ -16,8 +16,8 @@ pub data Row {
   word: Word,
   searched_as: Text,
   reading_count: Int?,
-  is_sealed: Bool,
-  verdict: Verdict?,
+  verdict: Verdict?,  // This is sorted by, and `standing` is searched.
+  standing: Text,
   published: Published?,
 }
 
@@ -33,7 +33,15 @@ pub fn row_of(listed: Listed, forms: [(Text, Text)]) -> Row {
   Listed { id, word, reading_count, is_sealed, verdict, published, .. } = listed
   own_forms = forms.filter(((_, look)) => look == look_of(word.glyph))
   searched_as = own_forms.map(((form, _)) => form).join(" ")
-  Row { id, word, searched_as, reading_count, is_sealed, verdict, published }
+  standing = if is_sealed { "Sealed" } else if verdict is some(it) { label(it) } else { "" }
+  Row { id, word, searched_as, reading_count, verdict, standing, published }
+}
+
+table label(verdict: Verdict) -> Str {
+  :no_readings => "None yet"
+  :agreed      => "Agree"
+  :split       => "Differ"
+  :tied        => "Tied"
 }
 
 pub fn columns() -> List<Column> {
@@ -44,7 +52,7 @@ pub fn columns() -> List<Column> {
     ]),
     column("word.period", "Period", options: periods),
     column("reading_count", "Readings"),
-    column("verdict", "Counts today"),
+    column("verdict", "Counts today", searchable: false, also_shows: ["standing"]),
     column("publication", "Published", cell_class: "wrap", has_data: false),
   ]
 }
@@ -56,10 +64,10 @@ pub view Cell(row: Row, field: Str) {
     "reading_count" => if row.reading_count is some(count) {
       <span class="reading-count">"{count}"</span>
     }
-    "verdict" => if row.is_sealed {
-      <span class="verdict status">"Sealed"</span>
-    } else if row.verdict is some(verdict) {
+    "verdict" => if row.verdict is some(verdict) {
       <VerdictBadge verdict={verdict}/>
+    } else if row.standing != "" {
+      <span class="verdict status">{row.standing}</span>
     }
     else => <span class="publication"><Publication published={row.published}/></span>
   }
@@ -75,10 +83,10 @@ pub view Headword(id: Str, word: Word) {
 
 pub view VerdictBadge(verdict: Verdict) {
   match verdict {
-    :no_readings => <span class="verdict muted">"None yet"</span>
-    :agreed => <span class="verdict status success">"Agree"</span>
-    :split => <span class="verdict status danger">"Differ"</span>
-    :tied => <span class="verdict status warning">"Tied"</span>
+    :no_readings => <span class="verdict muted">{label(verdict)}</span>
+    :agreed => <span class="verdict status success">{label(verdict)}</span>
+    :split => <span class="verdict status danger">{label(verdict)}</span>
+    :tied => <span class="verdict status warning">{label(verdict)}</span>
   }
 }
 

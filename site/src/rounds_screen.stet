@@ -1,13 +1,26 @@
 // The list of rounds, where an editor opens another.
+import fields
 import icons { Icon }
 import router
 import extra/data_table { DataTable, column }
-import ../../src/round_views
+import ../../share/word { Period }
+import ../../src/round_views { ListedRound }
 import ../../src/rounds
 import ./character_forms { PeriodField }
 import ./form_dialog { FormDialog }
 import ./layout { Field, Shell }
 import ./paste_field { PasteField }
+
+// A round as the table has it. `is_closed` is sorted by, and `standing` is shown and searched.
+data Row { key id: Text, title: Text, period: Period, size: Int, is_closed: Bool, standing: Text }
+
+Row is fields.Fields
+
+fn row_of(round: ListedRound) -> Row {
+  ListedRound { id, title, period, size, is_closed } = round
+  standing = if is_closed { "Closed" } else { "Open and sealed" }
+  Row { id, title, period, size, is_closed, standing }
+}
 
 view RoundsScreen() at "/rounds" in Shell {
   live listed = await Server.round_views.list()
@@ -15,9 +28,9 @@ view RoundsScreen() at "/rounds" in Shell {
     column("title", "Round", cell_class: "wrap"),
     column("period", "Period"),
     column("size", "Characters"),
-    column("is_closed", "Standing"),
+    column("is_closed", "Standing", searchable: false, also_shows: ["standing"]),
   ]
-  live table = data_table.table(@listed.rounds, round => round.id, @columns)
+  live table = data_table.table(@listed.rounds.map(row_of), round => round.id, @columns)
   var is_opening = false
 
   <title>"Rounds"</title>
@@ -38,11 +51,7 @@ view RoundsScreen() at "/rounds" in Shell {
         "title" => <a class="row-link" href="/rounds/{round.id}" lang="zh-Hant-TW">{round.title}</a>
         "period" => "{round.period.label}"
         "size" => "{round.size}"
-        else => if round.is_closed {
-          <span class="status success">"Closed"</span>
-        } else {
-          <span class="status">"Open and sealed"</span>
-        }
+        else => <span class="status" class.success={round.is_closed}>{round.standing}</span>
       }
     }
   </DataTable>
