@@ -53,9 +53,25 @@ pub fn read_back(
     if pressed.get(id)?.cells != row.cells { result.get(id) == row }
   }
 
+  // Any other shows what's saved, or goes if it has left.
+  claim every id, row in rows {
+    if pressed.get(id)?.cells == row.cells { result.get(id) == fresh_rows(saved).get(id) }
+  }
+
   fresh = fresh_rows(saved)
   var kept = Map<Text, Row>()
   for id, row in rows {
+    invariant every other, was in rows {
+      kept.get(other)
+        == if _rest.has(other) {
+          none
+        } else if pressed.get(other)?.cells != was.cells {
+          some(was)
+        } else {
+          fresh.get(other)
+        }
+    }
+
     if pressed.get(id)?.cells != row.cells {
       kept[id] = row
     } else if fresh.get(id) is some(fresh_row) {

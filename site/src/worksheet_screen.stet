@@ -43,7 +43,8 @@ view WorksheetScreen(id: Text) at "/rounds/{id}/worksheet" in Shell {
     await Server.worksheet.save(id, changed) catch refusal {
       problems = problems_by_id(refusal)
       first_id = refusal.field else fail refusal
-      if @rows == pressed { Window.focus("cell-initial-{first_id}") }  // or they're still typing
+      is_typing = @rows != pressed
+      if not is_typing { Window.focus("cell-initial-{first_id}") }
       for row_id in @rows.keys() { @rows[row_id].problem = problems.get(row_id) }
       for saved in await saved_rows() { @rows[saved.id].catch_up(saved.own) }
       return
