@@ -54,6 +54,7 @@ The page is in English, and uses the device's own fonts for Chinese and the IPA.
 - An editor's Take out is accepted exactly when the character is in the round that they name, and has no sealed reading. It's then in no round. No sources, readings or editions change, and nor does any other character's place or any other round. A refusal changes nothing.
 - After a Take out, the round goes just if it's counted as empty. Counting its characters is only tested, and so is that a worksheet or publishing together then refuses the one that left.
 - An accepted worksheet saves each row that isn't empty just as it was sent. It changes no other reading, so it withdraws none. Which rows count as empty is only tested.
+- When the page takes in an accepted Save, it keeps each row that reads differently from when Save was pressed, and counts what it sent as the saved reading. That the screen takes entries meanwhile, and hands over the right rows, is only tested.
 - If publishing together is accepted, each ticked character's counts agree, it gets its first edition, with no reason, and nothing else is published. Its readings have the fingerprint (a SHA-256 hash) of those that the editor saw. That any change to them changes the fingerprint is only tested.
 - The rules above on who may save a reading or an edition, and on what it holds, cover a worksheet and publishing together too. For both, it's only tested that a fair request is accepted, that an outdated one is refused, and that a refusal saves none of it.
 
@@ -71,10 +72,12 @@ The rules in src/state.stet are also checked on every change. Four of them aren'
 - Which text may be a part, lookalike spellings, accounts, that no two people share a name, and that no word is listed twice.
 - That the server agrees with a plain model, over generated readings, withdrawals, worksheets, characters that are taken out and editions.
 - How a paste is read, each scholar's progress, the agenda's order, the worksheet at a phone's size, and that a member can't tell that there's a round.
+- That search finds a character by its other forms, and a row by the standing that it shows, and gives nothing else away.
+- That only the Publish button publishes, and that entries outlast a slow or refused Save.
 - Dialogs that are dismissed by accident, screens that are out of date, lost replies, people acting at once, crashes, and 400 characters and a round of 200 with 15 scholars on the built server.
 
 ## Finding your way
-- share/ has the counting (count.stet) and what may be published (edition.stet). The server and the page both use it.
+- share/ has the counting (count.stet), what may be published (edition.stet) and which texts look the same (look.stet). The server and the page both use it.
 - src/ is the server. state.stet has the saved data and its rules, access.stet says who may do what, and privacy.stet proves what's hidden from members or sealed. Rounds are in rounds.stet, round_views.stet, worksheet.stet and agenda.stet. The tests of the page are here too.
 - site/ is the page, which starts in site/src/app.stet.
 
