@@ -2,7 +2,7 @@
 
 A web app for a study group that reconstructs how old Chinese characters sounded. Each scholar enters a reading as an initial, a final and a tone. The app counts the readings whole, and also assembles one from the most supported parts, which may be a reading that nobody proposed. Where the counts differ, the editor publishes one with a reason, and every other reading goes beside it. Members read the results in a handbook that they can print or download.
 
-NOTES.md has the rules, and the questions that are still open.
+NOTES.md has the rules.
 
 ## Rounds
 For a meeting, an editor opens a round under Rounds, by pasting 1 to 200 lines of character and meaning. Each scholar fills in its worksheet, by typing or by pasting lines of character, meaning, initial, final, tone and optional evidence. The readings are sealed, even from editors and admins, until an editor closes the round. It then becomes the agenda, where the characters whose counts agree can be published together.
