@@ -1,11 +1,13 @@
+import calls { Seen }
 import csv
 import test_tabs { css }
 import server/scenarios
 import ../share/edition { Choice }
 import ./account { joined }
 import ./main { play }
+import ./readings
 import ./scenes {
-  add_character, busy_group, enter, paradox, publish_as, study, tied_tone, tied_wholes,
+  add_character, busy_group, enter, paradox, proposal_of, publish_as, study, tied_tone, tied_wholes,
 }
 
 with scenarios, test_tabs
@@ -77,6 +79,24 @@ test "the download has the count that wasn't published, with its tie or its labe
     study(entered).publish(choice, "One count is clear.")
     sheet_rows = downloaded_rows()
     expect sheet_rows[1] == other_count and sheet_rows.size == 2 + entered.size
+  })
+}
+
+test "the download ends with new evidence, a changed reading and a withdrawal since the edition" {
+  play(() => {
+    group = study(["k ang 平", "k ang 平", "g ang 平"])
+    group.publish(:whole, "")
+    enter(group.scholars[0], group.id, "k ang 平", "古郎切")
+    enter(group.scholars[1], group.id, "k eng 平")
+    group.scholars[2].send(Server.readings.withdraw(group.id, Seen.of(proposal_of("g ang 平"))))
+    tab = joined("mei").open_tab("/handbook")
+    tab.click("Download all")
+    lines = tab.downloads()[0].text().lines().map(line => Text(line))
+    expect lines[lines.size - 3..] == [
+      "岡,ridge,Middle Chinese,1,Since this edition: reargued,k,ang,平,ann,古郎切,⟨k ang 平⟩",
+      "岡,ridge,Middle Chinese,1,Since this edition: changed,k,eng,平,bo,,⟨k eng 平⟩",
+      "岡,ridge,Middle Chinese,1,Since this edition: withdrew,g,ang,平,cy,,⟨g ang 平⟩",
+    ]
   })
 }
 

@@ -1,9 +1,10 @@
 import test_tabs { css }
 import server/scenarios
-import ./account { joined }
+import ./account { joined, signed_in }
 import ./main { play }
+import ./people
 import ./rounds
-import ./scenes { east_rhymes, enter, new_meeting, pasted, prepared_meeting }
+import ./scenes { east_rhymes, enter, new_meeting, open_round, pasted, prepared_meeting }
 
 with scenarios, test_tabs
 
@@ -44,6 +45,40 @@ test "a round shows each scholar's progress, and names the unfinished before it'
     expect tab.texts(css("dialog p"))[0].starts_with("s2, s3, s4, and s5 haven't finished.")
     tab.click("Close it")
     expect not tab.has_text(css("main"), "sealed") and not tab.is_visible("Close the round")
+  })
+}
+
+test "a disabled scholar isn't waited for, and their reading still counts" {
+  play(() => {
+    meeting = new_meeting(2)
+    s2 = meeting.scholars[1]
+    enter(s2, meeting.character("東"), "t uwŋ 平")
+    signed_in("admin").send(Server.people.set_disabled(s2.send(Server.account.me()).id, true))
+    tab = meeting.editor.open_tab(meeting.address())
+    expect tab.texts(css(".progress li")) == ["s1 0 of 6"]
+    expect tab.texts(css("tr:first-child :is(.hanzi, .turnout)")) == ["東", "s2"]
+    tab.click("Close the round")
+    expect tab.texts(css("dialog p"))
+      == ["s1 hasn't finished. Scholars and editors will see all of its readings."]
+    tab.click("Close it")
+    expect tab.texts(css("tr:first-child :is(.hanzi, .counted-whole)"))
+      == ["東", "t uwŋ 平 Entered by 1 of 1 scholar"]
+  })
+}
+
+test "the newest round comes first, and Standing sorts the open ones before the closed" {
+  play(() => {
+    ed = joined("ed", :editor)
+    _ = open_round(ed, ["東→east"], title: "東韻")
+    closed_id = open_round(ed, ["江→river"], title: "江韻")
+    _ = open_round(ed, ["唐→Tang"], title: "唐韻")
+    ed.send(Server.rounds.close(closed_id))
+    tab = ed.open_tab("/rounds")
+    expect tab.texts(css(".row-link")) == ["唐韻", "江韻", "東韻"]
+    tab.click("Standing")
+    expect tab.texts(css(".row-link")) == ["唐韻", "東韻", "江韻"]
+    tab.click("Standing")
+    expect tab.texts(css(".row-link")) == ["江韻", "唐韻", "東韻"]
   })
 }
 

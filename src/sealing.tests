@@ -1,7 +1,7 @@
 // What an open round hides. src/access.tests compares every reply in two worlds as well.
 import calls { Seen }
 import test_tabs { css }
-import server/scenarios { kill, start }
+import server/scenarios { kill, start, wait }
 import ../share/count { reading_of }
 import ../share/reading { Ballot }
 import ./account { signed_in }
@@ -11,7 +11,7 @@ import ./overview
 import ./publishing { Docket }
 import ./readings
 import ./rounds
-import ./scenes { new_meeting, prepared_meeting, proposal_of, publish_as, spellings }
+import ./scenes { enter, new_meeting, prepared_meeting, proposal_of, publish_as, spellings }
 
 with scenarios, test_tabs
 
@@ -81,6 +81,27 @@ test "a scholar enters and withdraws a sealed reading on its character's screen"
     tab.click("Withdraw")
     tab.click("Withdraw it")
     expect meeting.editor.send(Server.readings.awaited(id)) == ["s1"]
+  })
+}
+
+test "a colleague's spelling is offered only once it's unsealed, and a key adds to a part's end" {
+  play(() => {
+    meeting = new_meeting(2)
+    east = meeting.character("東")
+    enter(meeting.scholars[1], east, "tʰ uwŋ 平")
+    tab = meeting.scholars[0].open_tab("/characters/{east}")
+    tab.type("Initial 聲母", "t")
+    expect tab.texts(css("[role=option]")).is_empty() and not tab.received_text().contains("tʰ")
+
+    tab.type("Initial 聲母", "")
+    meeting.close()
+    wait(15s)
+    tab.type("Initial 聲母", "t")
+    expect tab.texts(css("[role=option]")) == ["tʰ (1 vote)"]
+    tab.type("Final 韻母", "uw")
+    tab.press_in("Final 韻母", "home")
+    tab.click("Add ŋ to the final")
+    expect tab.value("Final 韻母") == "uwŋ"
   })
 }
 

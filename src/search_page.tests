@@ -1,5 +1,5 @@
 // The search boxes of Characters and Rounds.
-import test_tabs { BrowserTab, css }
+import test_tabs { BrowserTab, css, role }
 import server/scenarios { TestClient, wait }
 import ../share/word { Glyph, Meaning }
 import ./account { joined }
@@ -174,5 +174,20 @@ test "the standings sort in their own order, with the hidden last, and have no f
     tab.click("Counts today")
     expect tab.texts(css(".verdict")) == ["Tied", "Differ", "Agree", "None yet", "Sealed"]
     expect not tab.is_visible("Filter by Counts today")
+  })
+}
+
+test "a hidden column is still searched, and a standing and a form have to fit the same row" {
+  play(() => {
+    ed = study(paradox).editor
+    _ = add_character(ed, "\u{f914}", "joy")
+    tab = ed.open_tab("/")
+    tab.click("Columns")
+    tab.click(role(:checkbox, "Counts today"))
+    tab.press("escape")
+    expect tab.count(css(".verdict")) == 0
+    expect found(tab, "Differ") == ["岡 ridge"]
+    expect found(tab, "none \u{6a02}") == ["\u{f914} joy"]
+    expect found(tab, "differ \u{6a02}").is_empty()
   })
 }

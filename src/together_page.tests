@@ -1,6 +1,9 @@
 // The keys and ticks of Publish together. agenda.tests has what it publishes and refuses.
+import calls { Edit }
 import test_tabs { BrowserTab, css }
 import server/scenarios { wait }
+import ./account { signed_in }
+import ./characters
 import ./main { play }
 import ./scenes { agreed_meeting, docket, enter }
 
@@ -83,6 +86,47 @@ test "a refusal changes nothing about whether Escape asks" {
     tab.press("escape")
     expect tab.is_visible(question) == has_unticked
     expect has_unticked or not tab.is_visible("Cancel")
+  })
+}
+
+test "Escape still asks about an unticked character that has been taken out" {
+  play(() => {
+    meeting = agreed_meeting()
+    tab = meeting.editor.open_tab(meeting.address())
+    tab.click("Publish together")
+    tab.click("Publish 弓 bow")
+    _ = signed_in("admin").send(meeting.taking_out("弓"))
+    wait(15s)
+    expect tab.texts(css(".offer .hanzi")) == ["東", "同"] and tab.is_visible("2 ticked")
+    tab.press("escape")
+    expect tab.is_visible(question)
+    tab.click("Keep writing")
+    tab.click("Publish")
+    expect meeting.published() == "東同"
+  })
+}
+
+test "a scholar's new name stops the ticked characters once, and their editions credit it" {
+  play(() => {
+    meeting = agreed_meeting()
+    tab = meeting.editor.open_tab(meeting.address())
+    tab.click("Publish together")
+    tab.click("Publish 弓 bow")
+    _ = meeting.scholars[0].send(Server.account.rename(Edit.of("s1", "林安")))
+    tab.click("Publish")
+    expect tab.texts(css(".form-error")) == [
+      "Nothing was published, since 東 “east” and 同 “same” changed after you looked. Check the list, and publish again.",
+    ]
+    expect tab.texts(css(".offer:has(.badge) :is(.hanzi, .badge)"))
+      == ["東", "Changed", "同", "Changed"]
+    expect tab.is_visible("2 ticked") and meeting.published() == ""
+
+    tab.click("Publish")
+    expect meeting.published() == "東同"
+    for glyph in ["東", "同"] {
+      editions = meeting.editor.send(Server.characters.one(meeting.character(glyph))).editions
+      expect editions.flat_map(edition => edition.ballots.map(it => it.scholar)) == ["林安"]
+    }
   })
 }
 

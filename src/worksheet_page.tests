@@ -114,6 +114,25 @@ test "a second Save replaces only the change that the scholar was shown" {
   })
 }
 
+test "a row with several problems is told just the first" {
+  play(() => {
+    meeting = new_meeting(1)
+    (tab, s1, too_long) = (worksheet_of(meeting), meeting.scholars[0], "證".repeat(601))
+    paste_lines(tab, ["東→east→t→→→{too_long}", "同→same→d→uwŋ→→{too_long}", "弓→bow→k→→平"])
+    enter(s1, meeting.character("弓"), "k juwŋ 平")
+    bad_final = "The final needs 1 to 24 characters, with no spaces. Write ∅ if there's none."
+    bad_tone = "The tone needs 1 to 24 characters, with no spaces. Write ∅ if there's none."
+    for bows_problem in ["This was changed elsewhere meanwhile.", bad_final] {
+      tab.click("Save")
+      expect marked(tab) == ["東", "同", "弓"]
+      expect tab.texts(css(".problem")) == [bad_final, bad_tone, bows_problem]
+      expect tab.texts(css("tr:has(.elsewhere) :is(.hanzi, .elsewhere)"))
+        == ["弓", "Saving again replaces k juwŋ 平"]
+      expect meeting.saved_by(s1) == ["弓 k juwŋ 平"]
+    }
+  })
+}
+
 test "a row whose character was removed is marked, and keeps what's typed" {
   play(() => {
     meeting = new_meeting(1)
@@ -204,6 +223,18 @@ test "on a phone, every field fits the screen, and there are keys for the symbol
     expect boxes.size == 24 and boxes.all(box => box.width >= 60.0 and box.x + box.width <= 360.0)
     tab.click("Save")
     expect meeting.saved_by(meeting.scholars[0]) == ["中 ʈ iuŋ 平 陟弓切"]
+  })
+}
+
+test "a symbol key adds to the end of its cell, wherever the caret is" {
+  play(() => {
+    meeting = new_meeting(1)
+    meeting.close()
+    tab = worksheet_of(meeting)
+    tab.type("Final of 東 east", "uw")
+    tab.press_in("Final of 東 east", "home")
+    tab.click("Add ŋ to the final")
+    expect shown(tab, "東 east") == "|uwŋ||"
   })
 }
 
