@@ -3,7 +3,7 @@ import calls { CallError, Edit }
 import server/backend { Tx, User }
 import server/private_rows { Private }
 import ../share/cells { Cells }
-import ../share/reading { Evidence, Part, Proposal, Reading, Slot }
+import ../share/reading { Proposal }
 import ../share/word { Word }
 import ./access
 import ../share/look { look_of_word }
@@ -80,25 +80,7 @@ fn save_row(user: User, edit db: State, edit tx: Tx, round_id: Str, id: Text, ro
     fail calls.invalid("This was changed elsewhere meanwhile.")
   }
 
-  _ = readings.save(user, edit db, edit tx, id, Edit.of(row.was, some(proposal_in(row.cells))))
-}
-
-fn proposal_in(cells: Cells) -> Proposal {
-  reading = Reading {
-    initial: part_in(cells, :initial),
-    final: part_in(cells, :final),
-    tone: part_in(cells, :tone),
-  }
-
-  evidence =
-    Evidence.of(cells.evidence) else fail calls.invalid("Keep the evidence to 600 characters.")
-  Proposal { reading, evidence }
-}
-
-fn part_in(cells: Cells, slot: Slot) -> Part {
-  Part.of(cells.part(slot)) else fail calls.invalid(
-    "The {slot.name} needs 1 to 24 characters, with no spaces. Write ∅ if there's none."
-  )
+  _ = readings.save(user, edit db, edit tx, id, Edit.of(row.was, some(row.cells.proposal())))
 }
 
 // What a pasted line puts in a row. `evidence` is none if the line has no cell for it.

@@ -34,12 +34,10 @@ pub fn Row.catch_up(edit self, own: Proposal?) {
 // if it can't be read back.
 pub fn Row.note_saved(edit self, sent: Cells?) {
   claim @cells == old @cells
-  claim if sent is some(cells) { Cells.showing(@was) == cells } else { @was == old @was }
+  claim if sent is some(cells) { fails or Cells.showing(@was) == cells } else { @was == old @was }
 
   (@problem, @was_overtaken) = (none, false)
-  if sent is some(cells) {
-    @was = cells.proposal() else panic("the server accepted them")
-  }
+  if sent is some(cells) { @was = cells.proposal() }
 }
 
 // The rows once a Save has been read back. `pressed` has them as they were when it was pressed.
