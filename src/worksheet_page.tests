@@ -380,6 +380,19 @@ test "a row that's put back or emptied during a slow Save stays so, and leaving 
   })
 }
 
+test "leaving doesn't ask once a Save is answered, even if it's still being read back" {
+  play(() => {
+    tab = worksheet_of(wind_and_middle())
+    type_row(tab, "風 wind", "p|u|平|")
+    meet(tab, :late_read_back)
+    tab.click("Save")
+    expect tab.screen().contains("Saved 1 reading.") and tab.is_disabled("Save")
+    tab.click("Handbook")
+    wait(20s)
+    expect tab.address() == "/handbook" and tab.browser_messages().is_empty()
+  })
+}
+
 test "a row that's entered during a slow Save is still marked for what happened elsewhere" {
   play(() => {
     meeting = new_meeting(1)

@@ -3,19 +3,21 @@ import icons { Icon }
 import router
 import widgets/toasts
 import ../../share/reading { Slot }
-import ../../src/worksheet { Filling, SavedRow, TypedRow }
+import ../../src/worksheet { Filling, TypedRow }
 import ./form_dialog { FormDialog }
 import ./layout { Shell }
 import ./part_fields { SymbolKeys }
 import ./paste_field { PasteField }
 import ./refusals { problems_by_id }
-import ./worksheet_rows { fresh_rows, read_back }
+import ./worksheet_rows { fresh_rows }
+import ./worksheet_save { Answer, Save, readings_in, rows_to_send }
 import ./worksheet_table { WorksheetTable }
 
 view WorksheetScreen(id: Text) at "/rounds/{id}/worksheet" in Shell {
   live sheet = await Server.worksheet.sheet(id)
   var title = @sheet?.title else ""  // This and the rows outlast an emptied round.
   var rows = fresh_rows(@sheet?.rows else [])
+  var is_answered = false  // Whether the last Save has had its answer.
   var is_pasting = false
   var current: (Text, Slot)? = none  // The cell that the symbol keys add to.
   live unsaved_count = @rows.count((_, row) => row.is_unsaved())
@@ -23,7 +25,7 @@ view WorksheetScreen(id: Text) at "/rounds/{id}/worksheet" in Shell {
 
   task guard_leaving {
     // Until a Save is answered, a row that's put back as it was doesn't count as unsaved.
-    run while @unsaved_count > 0 or not Server.worksheet.save.pending.is_empty()
+    run while @unsaved_count > 0 or (save.running and not @is_answered)
 
     await router.ask_before_leaving("Leave without saving your worksheet?")
   }
@@ -32,32 +34,17 @@ view WorksheetScreen(id: Text) at "/rounds/{id}/worksheet" in Shell {
   action save() {
     skip if running
 
+    @is_answered = false
     pressed = copy @rows
-    var changed = Map<Text, TypedRow>()
-    for row_id, row in pressed {
-      if row.is_unsaved() {
-        changed[row_id] = TypedRow { was: row.was, cells: row.cells }
-      }
-    }
+    answer = await send(id, rows_to_send(pressed))
+    @is_answered = true
+    announce(answer, is_typing: @rows != pressed)
+    @rows = Save { pressed, answer }.rows_after(@rows)
 
-    await Server.worksheet.save(id, changed) catch refusal {
-      problems = problems_by_id(refusal)
-      first_id = refusal.field else fail refusal
-      is_typing = @rows != pressed
-      if not is_typing { Window.focus("cell-initial-{first_id}") }
-      for row_id in @rows.keys() { @rows[row_id].problem = problems.get(row_id) }
-      for saved in await saved_rows() { @rows[saved.id].catch_up(saved.own) }
-      return
-    }
-
-    for row_id in @rows.keys() { @rows[row_id].note_saved(changed.get(row_id)?.cells) }
-    toasts.show("Saved {changed.size.with_noun("reading", "readings")}.", kind: :success)
-    saved = await saved_rows()
-    @rows = read_back(@rows, pressed, saved)
+    // If the screen's own refresh has failed, `@sheet` would bring the old readings back.
+    read_back = fresh_rows((await Server.worksheet.sheet(id))?.rows else [])
+    @rows = Save { pressed, answer, read_back }.rows_after(@rows)
   }
-
-  // If the screen's own refresh has failed, `@sheet` would bring the old readings back.
-  fn saved_rows() -> List<SavedRow> { (await Server.worksheet.sheet(id))?.rows else [] }
 
   if @rows.is_empty() {
     <meta name="http-status" content="404"/>
@@ -105,6 +92,25 @@ view WorksheetScreen(id: Text) at "/rounds/{id}/worksheet" in Shell {
       on.fill={for filling in value { @rows[filling.id].fill(filling) }}
       on.close={@is_pasting = false}
     />
+  }
+}
+
+// A failure that names no row, such as a lost connection, isn't an answer, and is passed on.
+fn send(round_id: Str, rows: Map<Text, TypedRow>) -> Answer {
+  await Server.worksheet.save(round_id, rows) catch refusal {
+    if refusal.field is none { fail refusal }
+    return :refused(problems_by_id(refusal))
+  }
+
+  :accepted(readings_in(rows))
+}
+
+// Says how many readings were saved, or else goes to the first marked row.
+fn announce(answer: Answer, is_typing: Bool) {
+  match answer {
+    :accepted(readings) =>
+      toasts.show("Saved {readings.size.with_noun("reading", "readings")}.", kind: :success)
+    :refused(problems) => if not is_typing { Window.focus("cell-initial-{problems.keys()[0]}") }
   }
 }
 

@@ -4,7 +4,7 @@ import extra/data_table { Column, Query, column }
 import ../../share/reading { Slot }
 import ./glyph { Glyph }
 import ./syllable { Syllable }
-import ./worksheet_rows { Row }
+import ./worksheet_rows { Row, Rows }
 
 // The table is given only these, so it has no work to do at each keystroke.
 data RowKey { id: Text }
@@ -19,7 +19,7 @@ fn columns() -> List<Column> {
     + [column("evidence", "Evidence", cell_class: "wrap", has_data: false)]
 }
 
-pub view WorksheetTable(edit rows: Map<Text, Row>, on.enter_part: (Text, Slot)?) {
+pub view WorksheetTable(edit rows: Rows, on.enter_part: (Text, Slot)?) {
   live keys = @rows.keys().map(id => RowKey { id })
   live table = data_table.table(@keys, it => it.id, columns(), Query { page_size: @keys.size })
 
