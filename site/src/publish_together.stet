@@ -1,9 +1,8 @@
 // Publishes a round's agreed characters at once.
-import calls
+import calls { CallError }
 import locale
 import widgets/toasts
 import ../../share/count
-import ../../share/word { Word }
 import ../../src/agenda { Item }
 import ./choice_box { ChoiceBox }
 import ./edition_card { MinorityNote, Supporters }
@@ -12,54 +11,36 @@ import ./glyph { Glyph }
 import ./refusals { problems_by_id }
 import ./standing { LookalikeWarning }
 import ./syllable { Outcome }
+import ./ticks { Ticks }
 
 pub fn offers(items: [Item]) -> List<Item> {
   items.filter(item => not item.is_published and count.verdict(item.ballots) is :agreed)
 }
 
-// A character as it was when it was ticked. The list follows the server, but the editor may not
-// notice a change, so a tick doesn't.
-data Tick { word: Word, fingerprint: Text }
-
-fn tick(item: Item) -> Tick { Tick { word: item.word, fingerprint: item.fingerprint } }
-
 pub view PublishTogetherDialog(id: Str, offered: List<Item>, on.close) {
-  var ticks = Map.of(offered, item => (item.id, tick(item)))
-  var preticked_ids = offered.map(item => item.id)  // The ticks that the editor didn't make.
-  var changed_ids = List<Text>()
+  var ticks = Ticks(offered)
 
   // Straight after a refusal, this has the new list, while `offered` is as it was last drawn.
   live latest = Server.agenda.items(id)
 
   fn publish() {
-    ticked = Map.of(@ticks.keys(), it => (it, @ticks[it].fingerprint))
-    await Server.agenda.publish_together(id, ticked) catch refusal {
-      has_round_gone = refusal.kind is :not_found  // All of its characters have left it, then.
-      @changed_ids = if has_round_gone { @ticks.keys() } else { problems_by_id(refusal).keys() }
-      if @changed_ids.is_empty() { fail refusal }
-      var names = List<Text>()
-      for changed_id in @changed_ids {
-        if @ticks.swap_remove(changed_id) is some(stale) { names.push(stale.word.named()) }
-      }
-
-      for item in offers(@latest else []) {
-        if @changed_ids.has(item.id) { @ticks[item.id] = tick(item) }
-      }
-
-      // A tick that the refusal took away isn't the editor's untick.
-      @preticked_ids.retain(it => @ticks.has(it) or not @changed_ids.has(it))
+    seen = @ticks.fingerprints()
+    await Server.agenda.publish_together(id, seen) catch refusal {
+      changed_ids = changed_in(refusal, @ticks)
+      names = @ticks.renew(changed_ids, offers(@latest else []))
+      if changed_ids.is_empty() { fail refusal }
       fail calls.invalid(
         "Nothing was published, since {locale.list(names)} changed after you looked. Check the list, and publish again."
       )
     }
 
-    toasts.show("Published {ticked.size.with_noun("character", "characters")}.", kind: :success)
+    toasts.show("Published {seen.size.with_noun("character", "characters")}.", kind: :success)
     on.close()
   }
 
   <FormDialog
     form_id="together"
-    is_changed={@ticks.keys().sorted() != @preticked_ids.sorted()}
+    is_changed={@ticks.has_editors_choices()}
     aria-label="Agreed characters"
     class="together"
     on.close={on.close()}
@@ -74,20 +55,23 @@ pub view PublishTogetherDialog(id: Str, offered: List<Item>, on.close) {
           <Offer
             item={item}
             is_ticked={@ticks.has(item.id)}
-            has_changed={@changed_ids.has(item.id)}
-            on.tick={
-              if value { @ticks[item.id] = tick(item) } else { _ = @ticks.swap_remove(item.id) }
-            }
+            has_changed={@ticks.is_marked_changed(item.id)}
+            on.tick={if value { @ticks.tick(item) } else { @ticks.untick(item.id) }}
           />
         }
       </div>
       <footer>
-        <span class="muted">"{@ticks.size} ticked"</span>
+        <span class="muted">"{@ticks.count()} ticked"</span>
         <button type="button" on.click={on.close()}>"Cancel"</button>
-        <button class="primary" disabled={@ticks.size == 0}>"Publish"</button>
+        <button class="primary" disabled={@ticks.count() == 0}>"Publish"</button>
       </footer>
     </form>
   </FormDialog>
+}
+
+// The ids of the characters that a refusal is about. A round only goes once they've all left it.
+fn changed_in(refusal: CallError, ticks: Ticks) -> List<Text> {
+  if refusal.kind is :not_found { ticks.ids() } else { problems_by_id(refusal).keys() }
 }
 
 view Offer(item: Item, is_ticked: Bool, has_changed: Bool, on.tick: Bool) {
