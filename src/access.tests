@@ -7,14 +7,13 @@ import ../share/reading { Ballot, Evidence }
 import ./account { joined, signed_in }
 import ./characters
 import ./main { play }
+import ./meetings { Meeting, open_round, pasted, typed }
 import ./people { invited }
 import ./publishing { Docket }
 import ./readings
 import ./rounds
+import ./scenes { add_character, enter, id_of, proposal_of, publish_as, word_of }
 import ./worksheet
-import ./scenes {
-  Meeting, add_character, enter, id_of, open_round, pasted, proposal_of, publish_as, typed, word_of,
-}
 
 // This finds each export by itself, and fails if a user can see or change what's another's, or use
 // what's only for admins. What the whole group is meant to share is listed.
@@ -86,7 +85,7 @@ test "nobody else can tell what a sealed reading or its evidence says" with scen
     published_id = add_character(ed)
     enter(bo, published_id, "k ang 平")
     publish_as(ed, published_id, :whole, "")
-    past = Meeting { editor: ed, id: open_round(ed, ["江→river", "光→light"]), scholars: [bo] }
+    past = Meeting(ed, [bo], ["江→river", "光→light"])
     enter(bo, past.character("江"), "k æwŋ 平")
     past.close()
     round_id = open_round(ed, ["空→empty", "同→same"])
@@ -160,9 +159,8 @@ fn set_up_users(name: Str) -> Customer {
   user.send(Server.readings.withdraw(id, Seen.of(proposal_of("k ang 平"))))
   enter(user, id, "k ang 平")
   _ = editor.send(Server.characters.set_sources(id, Edit.of("", "古郎切")))
-  round_id = open_round(editor, ["東→east of {name}"])
-  meeting = Meeting { editor, id: round_id, scholars: [user] }
-  _ = user.send(Server.worksheet.read_paste(round_id, pasted(["東→east of {name}→t→uŋ→平"])))
+  meeting = Meeting(editor, [user], ["東→east of {name}"])
+  _ = user.send(Server.worksheet.read_paste(meeting.id, pasted(["東→east of {name}→t→uŋ→平"])))
   user.send(meeting.saving([("東", typed("t|uŋ|平|{name} says so"))]))
   meeting.close()
   publishing_together = meeting.publishing(["東"])

@@ -4,11 +4,8 @@ import ../share/count { ballots_of }
 import ./account { joined, signed_in }
 import ./characters
 import ./main { play }
-import ./rounds
-import ./scenes {
-  Meeting, enter, meeting_with_stray, new_meeting, open_round, prepared_meeting, publish_as,
-  spellings,
-}
+import ./meetings { meeting_with_stray, new_meeting, open_round, prepared_meeting }
+import ./scenes { enter, publish_as, spellings }
 
 with scenarios, test_tabs
 
@@ -128,8 +125,7 @@ test "a ticked character that's taken out stops them all once, and is published 
 
 test "a ticked character that's taken out is named, even if its round went with it" {
   play(() => {
-    meeting = new_meeting(1)
-    lone = Meeting { ..meeting, id: open_round(meeting.editor, ["江→river"]) }
+    lone = new_meeting().another(["江→river"])
     enter(lone.scholars[0], lone.character("江"), "k æwŋ 平")
     lone.close()
     tab = signed_in("admin").open_tab(lone.address())
@@ -160,9 +156,9 @@ test "only an editor publishes together, and one character that doesn't agree un
 test "guessing a sealed fingerprint tells nothing, even through another round that's closed" {
   play(() => {
     meeting = prepared_meeting()
-    (ed, closed_id) = (meeting.editor, open_round(meeting.editor, ["江→river"]))
-    ed.send(Server.rounds.close(closed_id))
-    for round_id in [meeting.id, closed_id] {
+    (ed, closed) = (meeting.editor, meeting.another(["江→river"]))
+    closed.close()
+    for round_id in [meeting.id, closed.id] {
       refusals = ballots_of(["d -uwŋ 平", "t uŋ 去"]).map(ballot => {
         scholar_id = meeting.scholars[0].send(Server.account.me()).id
         guess = fingerprint([Ballot { ..ballot, scholar_id, scholar: "s1" }])

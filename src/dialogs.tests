@@ -2,7 +2,8 @@
 import test_tabs { css }
 import server/scenarios { wait }
 import ./main { play }
-import ./scenes { agreed_meeting, paradox, study }
+import ./meetings { agreed_meeting }
+import ./scenes { paradox, study }
 
 with scenarios, test_tabs
 

@@ -5,8 +5,8 @@ import server/scenarios
 import ./account { joined }
 import ./main { play }
 import ./readings
-import ./scenes { enter, paradox, proposal_of, study, tied_tone, tied_wholes }
 import ../share/edition { Choice }
+import ./scenes { enter, paradox, proposal_of, study, tied_tone, tied_wholes }
 
 with scenarios, test_tabs
 

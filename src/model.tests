@@ -8,11 +8,10 @@ import ./account { joined }
 import ./characters
 import ./handbook
 import ./main { play }
+import ./meetings { new_meeting, typed }
 import ./publishing
 import ./readings
-import ./scenes {
-  docket, enter, new_meeting, paradox, proposal_of, spellings, study, tied_tone, tied_wholes, typed,
-}
+import ./scenes { docket, enter, paradox, proposal_of, spellings, study, tied_tone, tied_wholes }
 
 const scholar_names: [Str] = ["ann", "bo", "cy", "di", "eve"]
 const on_offer: [Str] = ["k ang 平", "g ang 平", "k eng 上", "g ang 上"]
@@ -211,7 +210,7 @@ test "a round agrees with a plain model" (early: RoundSteps, late: RoundSteps) w
   set_time_limit(5m)
   first_row: RowEntry = each(:same_as_most, :empty)  // Only an unread character leaves early.
   play(() => {
-    meeting = new_meeting(3)
+    meeting = new_meeting(scholar_count: 3)
     (ed, ids) = (meeting.editor, glyphs.map(glyph => meeting.character(glyph)))
     var model = RoundModel { characters: glyphs.map(_ => Model { entered: ["", "", ""] }) }
     var model_seen = copy model, calls_seen = [0, 1].map(from => meeting.publishing(glyphs[from..]))

@@ -5,15 +5,13 @@ import server/scenarios { kill, start }
 import ./account { joined }
 import ./characters
 import ./main { play }
+import ./meetings { Meeting, east_rhymes, new_meeting, pasted, typed }
 import ./overview
 import ./publishing
 import ./readings
 import ./round_views
 import ./rounds
-import ./scenes {
-  Meeting, docket, east_rhymes, new_meeting, open_round, paradox, pasted, proposal_of, spellings,
-  study, typed,
-}
+import ./scenes { docket, paradox, proposal_of, spellings, study }
 
 with scenarios
 
@@ -107,7 +105,7 @@ test "an edition is saved whole and once, even if the server crashes or its disk
 test "scholars who save their worksheets at once, as the round is closed, are all counted" {
   set_time_limit(3m)
   play(() => {
-    meeting = new_meeting(3)
+    meeting = new_meeting(scholar_count: 3)
     saving = meeting.saving([("東", typed("t|uŋ|平|")), ("同", typed("d|uŋ|平|"))])
     simulate(only: [], () => {
       replies = tasks.map_index(4, i => match i {
@@ -147,7 +145,7 @@ test "a round that races a first reading of its word seals it, or else adds noth
 test "publishing together, as a worksheet is saved, publishes all that the editor saw or nothing" {
   set_time_limit(2m)
   play(() => {
-    meeting = new_meeting(1)
+    meeting = new_meeting()
     s1 = meeting.scholars[0]
     s1.send(meeting.saving([("東", typed("t|uŋ|平|")), ("同", typed("d|uŋ|平|"))]))
     meeting.close()
@@ -171,7 +169,7 @@ test "publishing together, as a worksheet is saved, publishes all that the edito
 test "a worksheet's first reading and its character's leaving an open round can't both succeed" {
   set_time_limit(2m)
   play(() => {
-    meeting = new_meeting(1)
+    meeting = new_meeting()
     (saving, taking_out) = (meeting.saving([("東", typed("t|uŋ|平|"))]), meeting.taking_out("東"))
     simulate(only: [], () => {
       replies = tasks.map_index(2, i => match i {
@@ -190,12 +188,7 @@ test "of editors who empty a round at once, one takes out each character, and th
   set_time_limit(2m)
   play(() => {
     editors = ["ed", "flo", "gus"].map(name => joined(name, :editor))
-    meeting = Meeting {
-      editor: editors[0],
-      id: open_round(editors[0], east_rhymes[..2]),
-      scholars: [],
-    }
-
+    meeting = Meeting(editors[0], [], east_rhymes[..2])
     taking_out = ["東", "同", "東"].map(glyph => meeting.taking_out(glyph))
     simulate(only: [], () => {
       replies = tasks.map_index(3, i => editors[i].post_call(taking_out[i]))
@@ -214,7 +207,7 @@ test "a round's changes are saved whole or not at all, even if the server crashe
   set_time_limit(10m)
   step = each(RoundStep.opening, RoundStep.saving, RoundStep.publishing)
   play(() => {
-    meeting = new_meeting(1)
+    meeting = new_meeting()
     saving = meeting.saving([("東", typed("t|uŋ|平|")), ("同", typed("d|uŋ|平|"))])
     if step is :publishing {
       meeting.scholars[0].send(saving)

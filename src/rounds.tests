@@ -3,12 +3,11 @@ import server/scenarios { TestClient }
 import ./account { joined, signed_in }
 import ./characters
 import ./main { play }
+import ./meetings { east_rhymes, open_round, pasted }
 import ./overview
 import ./readings
 import ./round_views
-import ./scenes {
-  add_character, east_rhymes, enter, id_of, open_round, pasted, proposal_of, study, word_of,
-}
+import ./scenes { add_character, enter, id_of, proposal_of, study, word_of }
 
 with scenarios
 

@@ -2,9 +2,10 @@ import test_tabs { css }
 import server/scenarios
 import ./account { joined, signed_in }
 import ./main { play }
+import ./meetings { east_rhymes, new_meeting, pasted, prepared_meeting }
 import ./people
 import ./rounds
-import ./scenes { east_rhymes, enter, new_meeting, open_round, pasted, prepared_meeting }
+import ./scenes { enter }
 
 with scenarios, test_tabs
 
@@ -50,7 +51,7 @@ test "a round shows each scholar's progress, and names the unfinished before it'
 
 test "a disabled scholar isn't waited for, and their reading still counts" {
   play(() => {
-    meeting = new_meeting(2)
+    meeting = new_meeting(scholar_count: 2)
     s2 = meeting.scholars[1]
     enter(s2, meeting.character("東"), "t uwŋ 平")
     signed_in("admin").send(Server.people.set_disabled(s2.send(Server.account.me()).id, true))
@@ -68,12 +69,11 @@ test "a disabled scholar isn't waited for, and their reading still counts" {
 
 test "the newest round comes first, and Standing sorts the open ones before the closed" {
   play(() => {
-    ed = joined("ed", :editor)
-    _ = open_round(ed, ["東→east"], title: "東韻")
-    closed_id = open_round(ed, ["江→river"], title: "江韻")
-    _ = open_round(ed, ["唐→Tang"], title: "唐韻")
-    ed.send(Server.rounds.close(closed_id))
-    tab = ed.open_tab("/rounds")
+    first = new_meeting()
+    second = first.another(["江→river"], title: "江韻")
+    _ = first.another(["唐→Tang"], title: "唐韻")
+    second.close()
+    tab = first.editor.open_tab("/rounds")
     expect tab.texts(css(".row-link")) == ["唐韻", "江韻", "東韻"]
     tab.click("Standing")
     expect tab.texts(css(".row-link")) == ["唐韻", "東韻", "江韻"]
@@ -84,7 +84,7 @@ test "the newest round comes first, and Standing sorts the open ones before the 
 
 test "a scholar isn't offered opening or closing, and a member doesn't see rounds" {
   play(() => {
-    meeting = new_meeting(1)
+    meeting = new_meeting()
     scholars_tab = meeting.scholars[0].open_tab("/rounds")
     expect not scholars_tab.is_visible("Open a round")
     scholars_tab.click("東韻")

@@ -1,22 +1,17 @@
-// Helpers that set a scene, by the calls that the page would make.
+// Helpers that set a scene, by the calls that the page would make. Those for rounds are in
+// meetings.tests.
 import calls { Edit, Seen }
 import test_tabs { BrowserTab }
 import server/scenarios { TestClient }
-import ../share/cells { Cells }
 import ../share/count { reading_of }
 import ../share/edition { Choice, Edition, Reason }
 import ../share/reading { Evidence, Proposal }
 import ../share/word { Glyph, Meaning, Word }
 import ./account { joined }
-import ./agenda
 import ./characters
 import ./overview
 import ./publishing { Docket }
 import ./readings
-import ./round_views
-import ./rounds
-import ./state { Title }
-import ./worksheet { TypedRow }
 
 pub fn word_of(glyph: Glyph = "岡", meaning: Meaning = "ridge") -> Word {
   Word { glyph, meaning, period: :middle_chinese }
@@ -111,115 +106,8 @@ pub fn busy_group() -> Study {
   group
 }
 
-// Text to paste. In each line, → stands for a tab.
-pub fn pasted(lines: [Str]) -> Text { lines.map(line => "{line.replace("→", "\t")}\r\n").join("") }
-
-// Returns its id.
-pub fn open_round(editor: TestClient, lines: [Str], title: Title = "東韻") -> Text {
-  editor.send(Server.rounds.open(title, :middle_chinese, pasted(lines)))
-}
-
 // The id of the newest character that has this form.
 pub fn id_of(viewer: TestClient, glyph: Str) -> Text {
   all = viewer.send(Server.overview.list()).characters
   all.first_where(listed => listed.word.glyph == glyph)?.id else panic("it isn't listed")
-}
-
-pub const east_rhymes: [Str] = ["東→east", "同→same", "弓→bow", "風→wind", "中→middle", "空→empty"]
-
-// An editor called ed, a round of `east_rhymes`, and scholars called s1 to s5.
-pub data Meeting { editor: TestClient, id: Text, scholars: List<TestClient> }
-
-pub fn new_meeting(scholar_count: Size = 5) -> Meeting {
-  editor = joined("ed", :editor)
-  scholars = List.filled_by(scholar_count, i => joined("s{i + 1}", :scholar))
-  Meeting { editor, id: open_round(editor, east_rhymes), scholars }
-}
-
-// Its round is still open. 中's counts differ, 弓 is tied, 風 has no readings, and the rest agree.
-pub fn prepared_meeting() -> Meeting {
-  meeting = new_meeting()
-  meeting.enter_all("東", ["t uwŋ 平", "t uwŋ 平", "t uwŋ 平", "t uwŋ 平", "t uŋ 平"])
-  meeting.enter_all("同", ["d -uwŋ 平"])
-  meeting.enter_all("弓", ["k juwŋ 平", "g iuŋ 去"])
-  meeting.enter_all("中", ["t juwŋ 平", "t juwŋ 平", "ʈ iuŋ 平", "ʈ uwŋ 平", "ʈ juwŋ 去"])
-  meeting.enter_all("空", ["k' uwŋ 平", "k' uwŋ 平", "k’ uwŋ 平"])
-  meeting
-}
-
-fn Meeting.enter_all(self, glyph: Str, entered: [Str]) {
-  id = @character(glyph)
-  for i, spelled in entered { enter(@scholars[i], id, spelled) }
-}
-
-// Returns its id.
-pub fn Meeting.character(self, glyph: Str) -> Text { id_of(@editor, glyph) }
-
-pub fn Meeting.close(self) { @editor.send(Server.rounds.close(@id)) }
-pub fn Meeting.address(self) -> Text { "/rounds/{@id}" }
-
-// A worksheet's row, whose cells are written as in "t|uwŋ|平|德紅切".
-pub fn typed(cells: Str, was: Proposal? = none) -> TypedRow {
-  [initial, final, tone, evidence] = cells.split('|').list() else panic("a row has four cells")
-  TypedRow { was, cells: Cells { initial, final, tone, evidence } }
-}
-
-// What this scholar has saved in the round, as in "東 t uwŋ 平 德紅切".
-pub fn Meeting.saved_by(self, scholar: TestClient) -> List<Text> {
-  sheet = scholar.send(Server.worksheet.sheet(@id)) else panic("the round has gone")
-  sheet.rows.filter_map(row => {
-    own = try row.own
-    Text("{row.word.glyph} {own.reading.spelled()} {own.evidence}".trim())
-  })
-}
-
-// The call that saves these rows, which are given by their written forms.
-pub fn Meeting.saving(self, rows: [(Str, TypedRow)]) -> calls.ExportCall<()> {
-  Server.worksheet.save(@id, Map.of(rows, ((glyph, row)) => (@character(glyph), row)))
-}
-
-// The call that publishes these characters together, as they stand now.
-pub fn Meeting.publishing(self, glyphs: [Str]) -> calls.ExportCall<()> {
-  items = @editor.send(Server.agenda.items(@id))
-  ticked = glyphs.flat_map(glyph => items.filter(item => item.word.glyph == glyph))
-  Server.agenda.publish_together(@id, Map.of(ticked, item => (item.id, item.fingerprint)))
-}
-
-// The written forms of the characters that have an edition, from the oldest.
-pub fn Meeting.published(self) -> Text {
-  all = @editor.send(Server.overview.list()).characters.reversed()
-  all.filter(listed => listed.published is not none).map(listed => Text(listed.word.glyph)).join("")
-}
-
-// The call that takes this character out of the round.
-pub fn Meeting.taking_out(self, glyph: Str) -> calls.ExportCall<Bool> {
-  Server.rounds.take_out(@id, @character(glyph))
-}
-
-// The written forms of the round's characters, in its order.
-pub fn Meeting.glyphs(self) -> Text {
-  @editor.send(Server.round_views.one(@id)).characters.map(it => Text(it.word.glyph)).join("")
-}
-
-// An open round of 東, 江, 同, 弓 and 風, with three scholars. 江 has sources, and doesn't belong.
-// 東 has two readings, and 同 has one.
-pub fn meeting_with_stray() -> Meeting {
-  editor = joined("ed", :editor)
-  scholars = List.filled_by(3, i => joined("s{i + 1}", :scholar))
-  id = open_round(editor, ["東→east", "江→river", "同→same", "弓→bow", "風→wind"])
-  meeting = Meeting { editor, id, scholars }
-  _ = editor.send(
-    Server.characters.set_sources(meeting.character("江"), Edit.of("", "廣韻 古雙切"))
-  )
-  meeting.enter_all("東", ["t uwŋ 平", "t uwŋ 平"])
-  meeting.enter_all("同", ["d uwŋ 平"])
-  meeting
-}
-
-// A closed round in which 東, 同 and 弓 agree, and the rest have no readings.
-pub fn agreed_meeting() -> Meeting {
-  meeting = new_meeting(1)
-  for glyph in ["東", "同", "弓"] { meeting.enter_all(glyph, ["t uwŋ 平"]) }
-  meeting.close()
-  meeting
 }

@@ -7,11 +7,12 @@ import ../share/reading { Ballot }
 import ./account { signed_in }
 import ./characters
 import ./main { play }
+import ./meetings { new_meeting, prepared_meeting }
 import ./overview
 import ./publishing { Docket }
 import ./readings
 import ./rounds
-import ./scenes { enter, new_meeting, prepared_meeting, proposal_of, publish_as, spellings }
+import ./scenes { enter, proposal_of, publish_as, spellings }
 
 with scenarios, test_tabs
 
@@ -68,7 +69,7 @@ test "the screens say that readings are sealed, and who hasn't entered one" {
 
 test "a scholar enters and withdraws a sealed reading on its character's screen" {
   play(() => {
-    meeting = new_meeting(1)
+    meeting = new_meeting()
     id = meeting.character("東")
     tab = meeting.scholars[0].open_tab("/characters/{id}")
     for (label, part) in [("Initial 聲母", "t"), ("Final 韻母", "uŋ"), ("Tone 聲調", "平")] {
@@ -86,7 +87,7 @@ test "a scholar enters and withdraws a sealed reading on its character's screen"
 
 test "a colleague's spelling is offered only once it's unsealed, and a key adds to a part's end" {
   play(() => {
-    meeting = new_meeting(2)
+    meeting = new_meeting(scholar_count: 2)
     east = meeting.character("東")
     enter(meeting.scholars[1], east, "tʰ uwŋ 平")
     tab = meeting.scholars[0].open_tab("/characters/{east}")
@@ -107,7 +108,7 @@ test "a colleague's spelling is offered only once it's unsealed, and a key adds 
 
 test "a scholar whose screen is outdated isn't told that a reading is sealed when it isn't" {
   play(() => {
-    meeting = new_meeting(1)
+    meeting = new_meeting()
     tab = meeting.scholars[0].open_tab("/characters/{meeting.character("東")}")
     for (label, part) in [("Initial 聲母", "t"), ("Final 韻母", "uŋ"), ("Tone 聲調", "平")] {
       tab.type(label, part)

@@ -5,10 +5,8 @@ import ../share/word { Glyph, Meaning }
 import ./account { joined }
 import ./characters
 import ./main { play }
-import ./scenes {
-  Meeting, add_character, enter, new_meeting, open_round, paradox, publish_as, study,
-}
-import ./rounds
+import ./meetings { Meeting, new_meeting }
+import ./scenes { add_character, enter, paradox, publish_as, study }
 
 with scenarios, test_tabs
 
@@ -76,8 +74,8 @@ fn is_refused(editor: TestClient, glyph: Glyph, meaning: Meaning) -> Bool {
 fn each_standing() -> Meeting {
   group = study(paradox)
   (editor, scholars) = (group.editor, group.scholars)
-  meeting = Meeting { editor, id: open_round(editor, ["東→east"]), scholars }
-  for i, spelled in paradox { enter(scholars[i], meeting.character("東"), spelled) }
+  meeting = Meeting(editor, scholars, ["東→east"])
+  meeting.enter_all("東", paradox)
   horse = add_character(editor, "馬", "horse")
   enter(scholars[0], horse, "m æ 上")
   publish_as(editor, horse, :whole, "")
@@ -111,17 +109,11 @@ test "a character is found by the standing that its row shows to that person" {
   })
 }
 
-// Returns the editor. 東韻 is closed, and 江韻 is open.
-fn two_rounds() -> TestClient {
-  meeting = new_meeting(0)
-  meeting.close()
-  _ = open_round(meeting.editor, ["江→river"], title: "江韻")
-  meeting.editor
-}
-
 test "a round is found by the standing that its row shows" {
   play(() => {
-    tab = two_rounds().open_tab("/rounds")
+    meeting = new_meeting(scholar_count: 0)
+    meeting.close()
+    tab = meeting.another(["江→river"], title: "江韻").editor.open_tab("/rounds")
     expect found(tab, "Closed") == ["東韻"]
     for search in ["open", "sealed"] { expect found(tab, search) == ["江韻"] }
   })
@@ -153,9 +145,7 @@ test "on both lists, a word finds exactly the rows that show it to that person" 
   set_time_limit(3m)
   play(() => {
     meeting = each_standing()
-    meeting.editor.send(
-      Server.rounds.close(open_round(meeting.editor, ["江→river"], title: "江韻"))
-    )
+    meeting.another(["江→river"]).close()
     check_search(
       each(
         meeting.editor.open_tab("/"),

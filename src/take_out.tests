@@ -6,11 +6,10 @@ import ./agenda
 import ./characters
 import ./handbook
 import ./main { play }
+import ./meetings { meeting_with_stray, open_round }
 import ./readings
 import ./round_views
-import ./scenes {
-  Meeting, enter, meeting_with_stray, open_round, proposal_of, publish_as, spellings,
-}
+import ./scenes { enter, proposal_of, publish_as, spellings }
 
 with scenarios
 
@@ -32,7 +31,7 @@ test "a character joins a later round with its sources, and its old round can't 
     meeting = meeting_with_stray()
     ed = meeting.editor
     expect not ed.send(meeting.taking_out("江"))
-    later = Meeting { ..meeting, id: open_round(ed, ["江→river"]) }
+    later = meeting.another(["江→river"])
     expect ed.send(meeting.taking_out("江")) fails e and e.message.contains("already left")
     expect meeting.glyphs() == "東同弓風" and later.glyphs() == "江"
 

@@ -2,7 +2,7 @@ import test_tabs { BrowserTab, css }
 import server/scenarios { wait }
 import ./account { signed_in }
 import ./main { play }
-import ./scenes { Meeting, meeting_with_stray, open_round }
+import ./meetings { meeting_with_stray }
 
 with scenarios, test_tabs
 
@@ -63,7 +63,7 @@ test "an outdated screen is told that the character has left, and an emptied rou
     outdated = signed_in("admin").open_tab(meeting.address())
     outdated.click("Take out 江 river")
     _ = meeting.editor.send(meeting.taking_out("江"))
-    later = Meeting { ..meeting, id: open_round(meeting.editor, ["江→river"], title: "江韻") }
+    later = meeting.another(["江→river"])
     wait(each(0s, 15s))  // The page may or may not have heard of it.
     outdated.click("Take it out")
     expect outdated.screen().contains("That character has already left this round.")
@@ -79,7 +79,7 @@ test "an outdated screen is told that the character has left, and an emptied rou
 test "an outdated screen is told that the character has left, even if its round went with it" {
   play(() => {
     meeting = meeting_with_stray()
-    lone = Meeting { ..meeting, id: open_round(meeting.editor, ["光→light"]) }
+    lone = meeting.another(["光→light"])
     tab = signed_in("admin").open_tab(lone.address())
     tab.click("Take out 光 light")
     _ = meeting.editor.send(lone.taking_out("光"))
@@ -90,8 +90,8 @@ test "an outdated screen is told that the character has left, even if its round 
 
 test "after a lost reply, the editor who emptied a round still lands on the list, with no complaint" {
   play(() => {
-    ed = meeting_with_stray().editor
-    tab = ed.open_tab("/rounds/{open_round(ed, ["光→light"])}")
+    lone = meeting_with_stray().another(["光→light"])
+    tab = lone.editor.open_tab(lone.address())
     tab.set_network(:lost_reply(1))
     take_out(tab, "光 light")
     wait(45s)

@@ -5,7 +5,8 @@ import server/scenarios { wait }
 import ./account { signed_in }
 import ./characters
 import ./main { play }
-import ./scenes { agreed_meeting, docket, enter }
+import ./meetings { agreed_meeting }
+import ./scenes { docket, enter }
 
 with scenarios, test_tabs
 

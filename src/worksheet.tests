@@ -2,7 +2,8 @@ import server/scenarios
 import ./account { joined, signed_in }
 import ./characters
 import ./main { play }
-import ./scenes { Meeting, add_character, enter, new_meeting, pasted, proposal_of, typed }
+import ./meetings { Meeting, new_meeting, pasted, typed }
+import ./scenes { add_character, enter, proposal_of }
 
 with scenarios
 
@@ -17,7 +18,7 @@ fn marks(meeting: Meeting, refusal: CallError) -> List<Text> {
 
 test "a save marks every row that's invalid or out of date, and saves none" {
   play(() => {
-    meeting = new_meeting(1)
+    meeting = new_meeting()
     s1 = meeting.scholars[0]
     enter(s1, meeting.character("空"), "k uŋ 平")
     saving = meeting.saving([
@@ -42,7 +43,7 @@ test "a save marks every row that's invalid or out of date, and saves none" {
 
 test "rows are saved as typed and an empty one is skipped, whether the round is open or closed" {
   play(() => {
-    meeting = new_meeting(2)
+    meeting = new_meeting(scholar_count: 2)
     s1 = meeting.scholars[0]
     if each(false, true) { meeting.close() }
     s1.send(meeting.saving([("同", typed("d|-uwŋ|平|")), ("東", typed(`'t|"uwŋ"|平|德紅切`))]))
@@ -55,7 +56,7 @@ test "rows are saved as typed and an empty one is skipped, whether the round is 
 
 test "only a scholar has a worksheet, and it reaches only its own round's characters" {
   play(() => {
-    meeting = new_meeting(1)
+    meeting = new_meeting()
     for other in [meeting.editor, signed_in("admin"), joined("mei")] {
       expect other.send(meeting.saving([("東", typed("t|uŋ|平|"))])) fails e
         and e.kind is :forbidden
@@ -70,7 +71,7 @@ test "only a scholar has a worksheet, and it reaches only its own round's charac
 
 test "pasted lines find their rows by word, or else each bad one is named" {
   play(() => {
-    meeting = new_meeting(1)
+    meeting = new_meeting()
     good = pasted(["同\u{e0100}→ SAME→d→-uwŋ→平", "→→", "東→east→t →uwŋ→平→"])
     expect meeting.scholars[0].send(Server.worksheet.read_paste(meeting.id, good)) == [
       Filling {

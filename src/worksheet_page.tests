@@ -1,11 +1,11 @@
 import calls { Seen }
 import test_tabs { BrowserTab, becomes_true, css }
 import server/scenarios { wait }
-import ./account { joined }
 import ./characters
 import ./main { play }
+import ./meetings { Meeting, meeting_with_stray, new_meeting, open_round, pasted }
 import ./readings
-import ./scenes { Meeting, enter, meeting_with_stray, new_meeting, open_round, pasted, proposal_of }
+import ./scenes { enter, proposal_of }
 
 with scenarios, test_tabs
 
@@ -36,7 +36,7 @@ fn marked(tab: BrowserTab) -> List<Text> { tab.texts(css("tr:has(.problem) .hanz
 
 test "a paste fills rows without saving, and one bad row or line stops all the others" {
   play(() => {
-    meeting = new_meeting(1)
+    meeting = new_meeting()
     (tab, s1) = (worksheet_of(meeting), meeting.scholars[0])
     paste_lines(tab, ["同→same→d→-uwŋ→平", "東→east→t →uwŋ→平→德紅切"])
     expect tab.is_visible("2 unsaved rows") and meeting.saved_by(s1).is_empty()
@@ -60,7 +60,7 @@ test "a paste fills rows without saving, and one bad row or line stops all the o
 
 test "a line with no evidence cell keeps its row's evidence, and an empty cell clears it" {
   play(() => {
-    meeting = new_meeting(1)
+    meeting = new_meeting()
     s1 = meeting.scholars[0]
     for glyph in ["東", "同"] { enter(s1, meeting.character(glyph), "t uŋ 平", "廣韻\n切韻") }
     tab = worksheet_of(meeting)
@@ -73,7 +73,7 @@ test "a line with no evidence cell keeps its row's evidence, and an empty cell c
 test "a row that was changed on another device stops the save, and a cleared row withdraws nothing" {
   set_time_limit(2m)
   play(() => {
-    meeting = new_meeting(1)
+    meeting = new_meeting()
     (s1, bow) = (meeting.scholars[0], meeting.character("弓"))
     enter(s1, meeting.character("同"), "d -uwŋ 平")
     enter(s1, bow, "k juwŋ 平")
@@ -99,7 +99,7 @@ test "a row that was changed on another device stops the save, and a cleared row
 
 test "a second Save replaces only the change that the scholar was shown" {
   play(() => {
-    meeting = new_meeting(1)
+    meeting = new_meeting()
     (tab, s1, bow) = (worksheet_of(meeting), meeting.scholars[0], meeting.character("弓"))
     type_row(tab, "弓 bow", "g|iuŋ|去|")
     enter(s1, bow, "k juwŋ 平")
@@ -116,7 +116,7 @@ test "a second Save replaces only the change that the scholar was shown" {
 
 test "a row with several problems is told just the first" {
   play(() => {
-    meeting = new_meeting(1)
+    meeting = new_meeting()
     (tab, s1, too_long) = (worksheet_of(meeting), meeting.scholars[0], "證".repeat(601))
     paste_lines(tab, ["東→east→t→→→{too_long}", "同→same→d→uwŋ→→{too_long}", "弓→bow→k→→平"])
     enter(s1, meeting.character("弓"), "k juwŋ 平")
@@ -135,7 +135,7 @@ test "a row with several problems is told just the first" {
 
 test "a row whose character was removed is marked, and keeps what's typed" {
   play(() => {
-    meeting = new_meeting(1)
+    meeting = new_meeting()
     tab = worksheet_of(meeting)
     paste_lines(tab, ["東→east→t→uwŋ→平", "同→same→d→uwŋ→平"])
     meeting.editor.send(Server.characters.remove(meeting.character("東")))
@@ -173,8 +173,7 @@ test "a row whose character was taken out is marked, even once it's in another r
 
 test "a worksheet keeps what's typed when its round is emptied" {
   play(() => {
-    meeting = new_meeting(1)
-    lone = Meeting { ..meeting, id: open_round(meeting.editor, ["江→river"]) }
+    lone = new_meeting().another(["江→river"])
     tab = worksheet_of(lone)
     paste_lines(tab, ["江→river→k→æwŋ→平→古雙切"])
     _ = lone.editor.send(lone.taking_out("江"))
@@ -192,7 +191,7 @@ test "a worksheet keeps what's typed when its round is emptied" {
 
 test "leaving asks first, just while there are unsaved rows, and a lost reply does no harm" {
   play(() => {
-    meeting = new_meeting(1)
+    meeting = new_meeting()
     tab = worksheet_of(meeting)
     paste_lines(tab, ["東→east→t→uwŋ→平"])
     tab.click("Handbook")
@@ -208,7 +207,7 @@ test "leaving asks first, just while there are unsaved rows, and a lost reply do
 
 test "on a phone, every field fits the screen, and there are keys for the symbols" {
   play(() => {
-    meeting = new_meeting(1)
+    meeting = new_meeting()
     tab = worksheet_of(meeting)
     tab.resize(360, 740)
     save = tab.bounding_box("Save")
@@ -228,7 +227,7 @@ test "on a phone, every field fits the screen, and there are keys for the symbol
 
 test "a symbol key adds to the end of its cell, wherever the caret is" {
   play(() => {
-    meeting = new_meeting(1)
+    meeting = new_meeting()
     meeting.close()
     tab = worksheet_of(meeting)
     tab.type("Final of 東 east", "uw")
@@ -240,7 +239,7 @@ test "a symbol key adds to the end of its cell, wherever the caret is" {
 
 test "nothing can be pasted until a slow Save is over" {
   play(() => {
-    tab = worksheet_of(new_meeting(1))
+    tab = worksheet_of(new_meeting())
     type_row(tab, "東 east", "t|uwŋ|平|")
     tab.set_network(:offline)
     tab.click("Save")
@@ -251,15 +250,9 @@ test "nothing can be pasted until a slow Save is over" {
   })
 }
 
-fn wind_and_middle() -> Meeting {
-  editor = joined("ed", :editor)
-  id = open_round(editor, ["風→wind", "中→middle"])
-  Meeting { editor, id, scholars: [joined("s1", :scholar)] }
-}
-
 test "a paste that follows a slow Save stays, and the next Save takes it" {
   play(() => {
-    meeting = wind_and_middle()
+    meeting = new_meeting()
     (tab, s1) = (worksheet_of(meeting), meeting.scholars[0])
     type_row(tab, "風 wind", "p|uŋ|平|")
     tab.set_network(:late_reply(8s), only: "/_calls/worksheet/sheet")
@@ -278,7 +271,7 @@ test "a paste that follows a slow Save stays, and the next Save takes it" {
 
 test "a symbol key that's pressed during a slow Save stays, even in the row that's being saved" {
   play(() => {
-    meeting = wind_and_middle()
+    meeting = new_meeting()
     (tab, s1) = (worksheet_of(meeting), meeting.scholars[0])
     type_row(tab, "風 wind", "p|u|平|")
     tab.set_network(:late_reply(5s))
@@ -335,7 +328,7 @@ test "whatever is entered after Save stays, in any row and on any network, for t
   set_time_limit(3m)
   (way, trouble) = (each(Way.all), each(Trouble.all))
   play(() => {
-    meeting = new_meeting(1)
+    meeting = new_meeting()
     s1 = meeting.scholars[0]
     enter(s1, meeting.character("同"), "d u 平")
     tab = worksheet_of(meeting)
@@ -362,7 +355,7 @@ test "whatever is entered after Save stays, in any row and on any network, for t
 
 test "a row that's put back or emptied during a slow Save stays so, and leaving asks first" {
   play(() => {
-    meeting = wind_and_middle()
+    meeting = new_meeting()
     s1 = meeting.scholars[0]
     enter(s1, meeting.character("風"), "p u 平")
     tab = worksheet_of(meeting)
@@ -382,7 +375,7 @@ test "a row that's put back or emptied during a slow Save stays so, and leaving 
 
 test "leaving doesn't ask once a Save is answered, even if it's still being read back" {
   play(() => {
-    tab = worksheet_of(wind_and_middle())
+    tab = worksheet_of(new_meeting())
     type_row(tab, "風 wind", "p|u|平|")
     meet(tab, :late_read_back)
     tab.click("Save")
@@ -395,7 +388,7 @@ test "leaving doesn't ask once a Save is answered, even if it's still being read
 
 test "a row that's entered during a slow Save is still marked for what happened elsewhere" {
   play(() => {
-    meeting = new_meeting(1)
+    meeting = new_meeting()
     (tab, s1) = (worksheet_of(meeting), meeting.scholars[0])
     type_row(tab, "東 east", "t|u|平|")
     for glyph in ["同", "弓"] { enter(s1, meeting.character(glyph), "k u 平") }
@@ -415,7 +408,7 @@ test "a row that's entered during a slow Save is still marked for what happened 
 
 test "a slow refusal leaves the typing and the focus where they are" {
   play(() => {
-    tab = worksheet_of(wind_and_middle())
+    tab = worksheet_of(new_meeting())
     type_row(tab, "風 wind", "p||平|")
     type_row(tab, "中 middle", "ʈ|u|平|")
     tab.set_network(:late_request(5s))
@@ -429,7 +422,7 @@ test "a slow refusal leaves the typing and the focus where they are" {
 
 test "a refusal doesn't take the last Save for a change elsewhere, even if it wasn't read back" {
   play(() => {
-    meeting = wind_and_middle()
+    meeting = new_meeting()
     tab = worksheet_of(meeting)
     meet(tab, :no_read_back)
     for final in ["u", "u ŋ", "uŋ"] {
