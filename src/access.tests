@@ -12,7 +12,9 @@ import ./people { invited }
 import ./publishing { Docket }
 import ./readings
 import ./rounds
-import ./scenes { add_character, enter, id_of, proposal_of, publish_as, word_of }
+import ./scenes {
+  add_character, enter, id_of_character, proposal_of, publish_as, withdraw, word_of,
+}
 import ./worksheet
 
 // This finds each export by itself, and fails if a user can see or change what's another's, or use
@@ -89,7 +91,7 @@ test "nobody else can tell what a sealed reading or its evidence says" with scen
     enter(bo, past.character("江"), "k æwŋ 平")
     past.close()
     round_id = open_round(ed, ["空→empty", "同→same"])
-    (shared_id, lone_id) = (id_of(ed, "空"), id_of(ed, "同"))
+    (shared_id, lone_id) = (id_of_character(ed, "空"), id_of_character(ed, "同"))
     enter(bo, shared_id, "k' uwŋ 平")
     _ = worlds.secretly_either(
       owner: ann,
@@ -156,7 +158,7 @@ fn set_up_users(name: Str) -> Customer {
   (editor, (leaver, leaver_id)) = (joined("editor-{name}", :editor), invited("left-{name}", :admin))
   id = add_character(editor, "岡", "ridge of {name}")
   enter(user, id, "k ang 平")
-  user.send(Server.readings.withdraw(id, Seen.of(proposal_of("k ang 平"))))
+  withdraw(user, id, "k ang 平")
   enter(user, id, "k ang 平")
   _ = editor.send(Server.characters.set_sources(id, Edit.of("", "古郎切")))
   meeting = Meeting(editor, [user], ["東→east of {name}"])

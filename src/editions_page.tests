@@ -1,12 +1,11 @@
 // What a member reads once a character is published.
-import calls { Edit, Seen }
+import calls { Edit }
 import test_tabs { css }
 import server/scenarios
 import ./account { joined }
 import ./main { play }
-import ./readings
 import ../share/edition { Choice }
-import ./scenes { enter, paradox, proposal_of, study, tied_tone, tied_wholes }
+import ./scenes { enter, paradox, study, tied_tone, tied_wholes, withdraw }
 
 with scenarios, test_tabs
 
@@ -48,8 +47,7 @@ test "an edition shows a supporter's evidence, even once they've withdrawn" {
     group = study(["k ang 平"])
     enter(group.scholars[0], group.id, "k ang 平", "古郎切")
     group.publish(:whole, "")
-    own = Seen.of(proposal_of("k ang 平", "古郎切"))
-    group.scholars[0].send(Server.readings.withdraw(group.id, own))
+    withdraw(group.scholars[0], group.id, "k ang 平", "古郎切")
     expect joined("mei").open_tab(group.address()).is_visible("古郎切")
   })
 }
@@ -93,7 +91,7 @@ test "later changes are listed beside an edition, which is kept when another fol
     group.publish(:assembled, "Each part has a majority.")
     enter(group.scholars[0], group.id, "k ang 平", "古郎切")
     enter(group.scholars[2], group.id, "k ang 平")
-    group.scholars[3].send(Server.readings.withdraw(group.id, Seen.of(proposal_of("g eng 平"))))
+    withdraw(group.scholars[3], group.id, "g eng 平")
     enter(joined("fu", :scholar), group.id, "g ang 平")
     tab = joined("mei").open_tab(group.address())
     expect tab.texts(css(".since li")) == [

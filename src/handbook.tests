@@ -1,13 +1,11 @@
-import calls { Seen }
 import csv
 import test_tabs { css }
 import server/scenarios
 import ../share/edition { Choice }
 import ./account { joined }
 import ./main { play }
-import ./readings
 import ./scenes {
-  add_character, busy_group, enter, paradox, proposal_of, publish_as, study, tied_tone, tied_wholes,
+  add_character, busy_group, enter, paradox, publish_as, study, tied_tone, tied_wholes, withdraw,
 }
 
 with scenarios, test_tabs
@@ -88,7 +86,7 @@ test "the download ends with new evidence, a changed reading and a withdrawal si
     group.publish(:whole, "")
     enter(group.scholars[0], group.id, "k ang 平", "古郎切")
     enter(group.scholars[1], group.id, "k eng 平")
-    group.scholars[2].send(Server.readings.withdraw(group.id, Seen.of(proposal_of("g ang 平"))))
+    withdraw(group.scholars[2], group.id, "g ang 平")
     tab = joined("mei").open_tab("/handbook")
     tab.click("Download all")
     lines = tab.downloads()[0].text().lines().map(line => Text(line))

@@ -10,7 +10,7 @@ import ./characters
 import ./overview
 import ./round_views
 import ./rounds
-import ./scenes { enter, id_of }
+import ./scenes { enter, id_of_character }
 import ./state { Title }
 import ./worksheet { TypedRow }
 
@@ -55,7 +55,7 @@ pub fn Meeting.enter_all(self, glyph: Str, entered: [Str]) {
 }
 
 // Returns its id.
-pub fn Meeting.character(self, glyph: Str) -> Text { id_of(@editor, glyph) }
+pub fn Meeting.character(self, glyph: Str) -> Text { id_of_character(@editor, glyph) }
 
 pub fn Meeting.close(self) { @editor.send(Server.rounds.close(@id)) }
 pub fn Meeting.address(self) -> Text { "/rounds/{@id}" }

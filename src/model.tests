@@ -10,8 +10,9 @@ import ./handbook
 import ./main { play }
 import ./meetings { new_meeting, typed }
 import ./publishing
-import ./readings
-import ./scenes { docket, enter, paradox, proposal_of, spellings, study, tied_tone, tied_wholes }
+import ./scenes {
+  docket, enter, paradox, proposal_of, spellings, study, tied_tone, tied_wholes, withdraw,
+}
 
 const scholar_names: [Str] = ["ann", "bo", "cy", "di", "eve"]
 const on_offer: [Str] = ["k ang 平", "g ang 平", "k eng 上", "g ang 上"]
@@ -122,8 +123,7 @@ test "the server agrees with a plain model" (opening: Opening, steps: Steps) wit
           model.entered[who] = on_offer[offer]
         }
         :withdraw(who) => if model.entered[who] != "" {
-          own = Seen.of(proposal_of(model.entered[who]))
-          group.scholars[who].send(Server.readings.withdraw(group.id, own))
+          withdraw(group.scholars[who], group.id, model.entered[who])
           model.entered[who] = ""
         }
         :publish(choice) | :publish_unexplained(choice) | :publish_without_looking(choice) => {

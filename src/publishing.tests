@@ -3,8 +3,7 @@ import ../share/count { reading_of }
 import ./account { joined }
 import ./characters
 import ./main { play }
-import ./readings
-import ./scenes { docket, enter, paradox, proposal_of, publish_as, spellings, study }
+import ./scenes { docket, enter, paradox, publish_as, spellings, study, withdraw }
 
 with scenarios
 
@@ -81,7 +80,7 @@ test "an edition stays as it was, whatever its scholars and its editor do next" 
     enter(ann, group.id, "g ang 平")
     _ = ann.send(Server.account.rename(calls.Edit.of("ann", "Ann Lin")))
     publish_as(joined("flo", :editor), group.id, :whole, "")
-    ann.send(Server.readings.withdraw(group.id, Seen.of(proposal_of("g ang 平"))))
+    withdraw(ann, group.id, "g ang 平")
     expect group.editor.send(Server.characters.remove(group.id)) fails e
       and e.message.contains("can't be removed")
     expect group.editions().map(one => "{one.number} {one.editor}") == ["2 flo", "1 ed"]

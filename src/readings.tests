@@ -3,7 +3,7 @@ import ./account { joined, signed_in }
 import ./characters
 import ./main { play }
 import ./people { invited }
-import ./scenes { add_character, enter, proposal_of, spellings }
+import ./scenes { add_character, enter, proposal_of, spellings, withdraw }
 
 with scenarios
 
@@ -17,7 +17,7 @@ test "a scholar has one reading of a character, and changes only their own" {
     enter(bo, id, "g ang 平")
     enter(ann, id, "g ang 平")
     expect spellings(editor, id) == ["ann: g ang 平", "bo: g ang 平"]
-    ann.send(Server.readings.withdraw(id, Seen.of(proposal_of("g ang 平"))))
+    withdraw(ann, id, "g ang 平")
     expect spellings(editor, id) == ["bo: g ang 平"]
     expect spellings(editor, other_id) == ["ann: t uwng 平"]
   })
@@ -32,8 +32,7 @@ test "nobody but a scholar can enter, alter or withdraw a reading" {
     for other in [copy editor, signed_in("admin"), joined("mei")] {
       expect enter(other, id, "g ang 平") fails e and e.kind is :forbidden
       expect other.send(altering) fails e and e.kind is :forbidden
-      expect other.send(Server.readings.withdraw(id, Seen.of(anns))) fails e
-        and e.kind is :forbidden
+      expect withdraw(other, id, "k ang 平") fails e and e.kind is :forbidden
     }
 
     expect anonymous().send(altering) fails e and e.kind is :signed_out
@@ -64,8 +63,7 @@ test "a screen that's behind can't overwrite, withdraw, or vote on a removed cha
     stale = proposal_of("g ang 平")
     expect ann.send(Server.readings.save(id, Edit.of(none, some(stale)))) fails e
       and e.code == "changed_elsewhere"
-    expect ann.send(Server.readings.withdraw(id, Seen.of(stale))) fails e
-      and e.code == "changed_elsewhere"
+    expect withdraw(ann, id, "g ang 平") fails e and e.code == "changed_elsewhere"
     editor.send(Server.characters.remove(gone))
     expect ann.send(Server.readings.save(gone, Edit.of(none, some(stale)))) fails e
       and e.kind is :not_found

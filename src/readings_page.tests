@@ -1,22 +1,16 @@
-import test_tabs { BrowserTab, css }
+import test_tabs { css }
 import server/scenarios { wait }
 import ./account { joined }
 import ./main { play }
-import ./scenes { enter, spellings, study }
+import ./scenes { enter, spellings, study, type_reading }
 
 with scenarios, test_tabs
-
-fn fill(tab: BrowserTab, initial: Str, final: Str, tone: Str) {
-  tab.type("Initial 聲母", initial)
-  tab.type("Final 韻母", final)
-  tab.type("Tone 聲調", tone)
-}
 
 test "a scholar enters a reading, changes it and withdraws it" {
   play(() => {
     group = study([])
     tab = joined("ann", :scholar).open_tab(group.address())
-    fill(tab, "k", "ang", "平")
+    type_reading(tab, "k", "ang", "平")
     tab.type("Your evidence", "古郎切")
     tab.click("Save my reading")
     expect tab.texts(css(".own-reading .syllable")) == ["k ang 平"] and tab.is_visible("古郎切")
@@ -36,7 +30,7 @@ test "a part with a stray space is explained, and what was typed stays" {
   play(() => {
     group = study([])
     tab = joined("ann", :scholar).open_tab(group.address())
-    fill(tab, "k", "ang ", "平")
+    type_reading(tab, "k", "ang ", "平")
     tab.click("Save my reading")
     expect tab.is_visible("Enter 1 to 24 characters, with no spaces. Write ∅ if there's none.")
     expect tab.value("Final 韻母") == "ang " and spellings(group.editor, group.id).is_empty()
@@ -64,7 +58,7 @@ test "a reading is saved once, whatever the network does" {
   play(() => {
     group = study([])
     tab = joined("ann", :scholar).open_tab(group.address())
-    fill(tab, "k", "ang", "平")
+    type_reading(tab, "k", "ang", "平")
     tab.set_network(each(:lost_request(1), :lost_reply(1), :repeat(5s)))
     tab.click("Save my reading")
     wait(45s)
@@ -75,7 +69,7 @@ test "a reading is saved once, whatever the network does" {
 test "during a slow save the symbol keys are shown as disabled, and any typing is quoted" {
   play(() => {
     tab = joined("ann", :scholar).open_tab(study([]).address())
-    fill(tab, "p", "u", "平")
+    type_reading(tab, "p", "u", "平")
     tab.set_network(:late_reply(5s))
     tab.click("Save my reading")
     expect tab.count(css(".keys button")) > 0 and tab.count(css(".keys button:enabled")) == 0
@@ -114,7 +108,7 @@ test "a colleague's reading that arrives meanwhile doesn't disturb what's being 
   play(() => {
     group = study([])
     tab = joined("ann", :scholar).open_tab(group.address())
-    fill(tab, "k", "ang", "平")
+    type_reading(tab, "k", "ang", "平")
     enter(joined("bo", :scholar), group.id, "g ang 平")
     wait(15s)
     tab.click("Save my reading")

@@ -1,13 +1,11 @@
-import calls { Seen }
 import server/scenarios { TestClient }
 import ./account { joined, signed_in }
 import ./characters
 import ./main { play }
 import ./meetings { east_rhymes, open_round, pasted }
 import ./overview
-import ./readings
 import ./round_views
-import ./scenes { add_character, enter, id_of, proposal_of, study, word_of }
+import ./scenes { add_character, enter, id_of_character, study, withdraw, word_of }
 
 with scenarios
 
@@ -49,7 +47,7 @@ test "a line has to be a word that could be added, with no reading or edition" {
   play(() => {
     group = study(["k ang 平"])
     group.publish(:whole, "")
-    group.scholars[0].send(Server.readings.withdraw(group.id, Seen.of(proposal_of("k ang 平"))))
+    withdraw(group.scholars[0], group.id, "k ang 平")
     enter(group.scholars[0], add_character(group.editor, "馬", "horse"), "m a 上")
     lines: List<Str> = [
       "岡→ridge",
@@ -112,9 +110,12 @@ test "removing a character takes it out of its round, and an emptied round goes"
     _ = add_character(ed, "弓", "bow")  // It's the oldest, but is pasted last.
     id = open_round(ed, east_rhymes[..3])
     if each(false, true) { ed.send(Server.rounds.close(id)) }
-    ed.send(Server.characters.remove(id_of(ed, "同")))
+    ed.send(Server.characters.remove(id_of_character(ed, "同")))
     expect ed.send(Server.round_views.one(id)).characters.map(it => it.word.glyph) == ["東", "弓"]
-    for glyph in ["東", "弓"] { ed.send(Server.characters.remove(id_of(ed, glyph))) }
+    for glyph in ["東", "弓"] {
+      ed.send(Server.characters.remove(id_of_character(ed, glyph)))
+    }
+
     expect ed.send(Server.round_views.list()).rounds.is_empty()
     expect ed.send(Server.rounds.close(id)) fails e and e.kind is :not_found
   })

@@ -22,6 +22,12 @@ pub fn add_character(editor: TestClient, glyph: Glyph = "岡", meaning: Meaning 
   editor.send(Server.characters.add(word_of(glyph, meaning), ""))
 }
 
+// The id of the newest character that has this form.
+pub fn id_of_character(viewer: TestClient, glyph: Str) -> Text {
+  all = viewer.send(Server.overview.list()).characters
+  all.first_where(listed => listed.word.glyph == glyph)?.id else panic("it isn't listed")
+}
+
 pub fn proposal_of(spelled: Str, evidence: Evidence = "") -> Proposal {
   Proposal { reading: reading_of(spelled), evidence }
 }
@@ -30,6 +36,18 @@ pub fn proposal_of(spelled: Str, evidence: Evidence = "") -> Proposal {
 pub fn enter(scholar: TestClient, id: Str, spelled: Str, evidence: Evidence = "") {
   own = scholar.send(Server.characters.one(id)).own
   _ = scholar.send(Server.readings.save(id, Edit.of(own, some(proposal_of(spelled, evidence)))))
+}
+
+// Withdraws the reading that the scholar takes to be theirs, and fails if it isn't.
+pub fn withdraw(scholar: TestClient, id: Str, spelled: Str, evidence: Evidence = "") {
+  scholar.send(Server.readings.withdraw(id, Seen.of(proposal_of(spelled, evidence))))
+}
+
+// Fills in the three parts on a character's own screen, and doesn't save them.
+pub fn type_reading(tab: BrowserTab, initial: Str, final: Str, tone: Str) {
+  tab.type("Initial 聲母", initial)
+  tab.type("Final 韻母", final)
+  tab.type("Tone 聲調", tone)
 }
 
 // The readings that `viewer` is sent, as in "ann: k ang 平", in order of name.
@@ -104,10 +122,4 @@ pub fn busy_group() -> Study {
   for i, spelled in ["p ung 去", "p um 平", "f ung 平"] { enter(scholars[i], wind, spelled) }
   _ = add_character(editor, "月", "moon")
   group
-}
-
-// The id of the newest character that has this form.
-pub fn id_of(viewer: TestClient, glyph: Str) -> Text {
-  all = viewer.send(Server.overview.list()).characters
-  all.first_where(listed => listed.word.glyph == glyph)?.id else panic("it isn't listed")
 }

@@ -12,7 +12,7 @@ import ./overview
 import ./publishing { Docket }
 import ./readings
 import ./rounds
-import ./scenes { enter, proposal_of, publish_as, spellings }
+import ./scenes { enter, proposal_of, publish_as, spellings, type_reading }
 
 with scenarios, test_tabs
 
@@ -72,10 +72,7 @@ test "a scholar enters and withdraws a sealed reading on its character's screen"
     meeting = new_meeting()
     id = meeting.character("東")
     tab = meeting.scholars[0].open_tab("/characters/{id}")
-    for (label, part) in [("Initial 聲母", "t"), ("Final 韻母", "uŋ"), ("Tone 聲調", "平")] {
-      tab.type(label, part)
-    }
-
+    type_reading(tab, "t", "uŋ", "平")
     tab.click("Save my reading")
     expect tab.is_visible("Your reading has been saved and sealed.")
     expect tab.texts(css(".syllable")) == ["t uŋ 平"]
@@ -110,10 +107,7 @@ test "a scholar whose screen is outdated isn't told that a reading is sealed whe
   play(() => {
     meeting = new_meeting()
     tab = meeting.scholars[0].open_tab("/characters/{meeting.character("東")}")
-    for (label, part) in [("Initial 聲母", "t"), ("Final 韻母", "uŋ"), ("Tone 聲調", "平")] {
-      tab.type(label, part)
-    }
-
+    type_reading(tab, "t", "uŋ", "平")
     _ = meeting.editor.send(meeting.taking_out("東"))
     tab.click("Save my reading")
     expect tab.is_visible("Your reading has been counted.")

@@ -1,5 +1,4 @@
 // Taking a character out of a round.
-import calls { Seen }
 import server/scenarios { kill, start }
 import ./account { joined, signed_in }
 import ./agenda
@@ -7,9 +6,8 @@ import ./characters
 import ./handbook
 import ./main { play }
 import ./meetings { meeting_with_stray, open_round }
-import ./readings
 import ./round_views
-import ./scenes { enter, proposal_of, publish_as, spellings }
+import ./scenes { enter, publish_as, spellings, withdraw }
 
 with scenarios
 
@@ -63,7 +61,7 @@ test "a sealed reading keeps its character in the round, until it's withdrawn or
       expect keeper.send(Server.characters.one(same)).ballots is none
     }
 
-    meeting.scholars[0].send(Server.readings.withdraw(same, Seen.of(proposal_of("d uwŋ 平"))))
+    withdraw(meeting.scholars[0], same, "d uwŋ 平")
     _ = ed.send(meeting.taking_out("同"))
     meeting.close()
     _ = ed.send(meeting.taking_out("東"))

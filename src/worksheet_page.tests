@@ -1,11 +1,9 @@
-import calls { Seen }
 import test_tabs { BrowserTab, becomes_true, css }
 import server/scenarios { wait }
 import ./characters
 import ./main { play }
 import ./meetings { Meeting, meeting_with_stray, new_meeting, open_round, pasted }
-import ./readings
-import ./scenes { enter, proposal_of }
+import ./scenes { enter, withdraw }
 
 with scenarios, test_tabs
 
@@ -104,7 +102,7 @@ test "a second Save replaces only the change that the scholar was shown" {
     type_row(tab, "弓 bow", "g|iuŋ|去|")
     enter(s1, bow, "k juwŋ 平")
     tab.click("Save")
-    s1.send(Server.readings.withdraw(bow, Seen.of(proposal_of("k juwŋ 平"))))
+    withdraw(s1, bow, "k juwŋ 平")
     wait(15s)
     tab.click("Save")
     expect tab.is_visible("You withdrew it. Saving again enters it.")
