@@ -1,11 +1,11 @@
+// The agenda, and the server's side of publishing together. together_page.tests has its dialog.
 import test_tabs { css }
 import server/scenarios { wait }
 import ../share/count { ballots_of }
-import ./account { joined, signed_in }
-import ./characters
+import ./account { joined }
 import ./main { play }
-import ./meetings { meeting_with_stray, new_meeting, open_round, prepared_meeting }
-import ./scenes { enter, publish_as, spellings }
+import ./meetings { prepared_meeting }
+import ./scenes { enter, publish_as }
 
 with scenarios, test_tabs
 
@@ -42,98 +42,6 @@ test "the agenda has differing counts, ties, agreements and then the unread, as 
     expect tab.texts(css(".hanzi")) == ["中", "同", "弓", "東", "空", "風"]
     tab.click(css("tr:first-child a"))
     expect tab.address() == "/characters/{meeting.character("中")}"
-  })
-}
-
-test "new evidence for a ticked character stops them all once, and that character is named" {
-  set_time_limit(2m)
-  play(() => {
-    meeting = prepared_meeting()
-    meeting.close()
-    (tab, east) = (meeting.editor.open_tab(meeting.address()), meeting.character("東"))
-    tab.click("Publish together")
-    expect tab.texts(css(".offer :is(.hanzi, .outcome, .camp)")) == [
-      "東", "t uwŋ 平 Entered by 4 of 5 scholars", "t uŋ 平 s5",
-      "同", "d -uwŋ 平 Entered by 1 of 1 scholar",
-      "空", "k' uwŋ 平 Entered by 2 of 3 scholars", "k’ uwŋ 平 s3",
-    ]
-    tab.click("Publish 同 same")
-    enter(meeting.scholars[4], east, "t uŋ 平", "Min dialects")
-    enter(meeting.scholars[0], meeting.character("同"), "d uwŋ 平")
-    wait(each(0s, 15s))  // The page may or may not have heard of it.
-    tab.click("Publish")
-    expect tab.has_text(css(".form-error"), "since 東 “east” changed") and meeting.published() == ""
-    expect tab.texts(css(".offer:has(.badge) li")) == ["s5 Min dialects"]
-    tab.click("Publish")
-    expect meeting.published() == "東空" and not tab.is_visible("Cancel")
-
-    mei = joined("mei")
-    members_tab = mei.open_tab("/characters/{east}")
-    expect members_tab.is_visible("Edition 1 · Both counts agree")
-    expect members_tab.texts(css(".camp, blockquote")) == ["t uŋ 平 s5 Min dialects"]
-    for glyph in ["同", "弓", "中"] {
-      expect mei.send(Server.characters.one(meeting.character(glyph))).ballots is none
-    }
-  })
-}
-
-test "a character that leaves the list is named, and one that joins it isn't ticked" {
-  set_time_limit(2m)
-  play(() => {
-    meeting = prepared_meeting()
-    meeting.close()
-    tab = signed_in("admin").open_tab(meeting.address())
-    tab.click("Publish together")
-    publish_as(meeting.editor, meeting.character("東"), :whole, "A comment.")
-    enter(meeting.scholars[1], meeting.character("同"), "d uŋ 平")
-    enter(meeting.scholars[1], meeting.character("風"), "p uŋ 平")
-    wait(each(0s, 15s))
-    tab.click("Publish")
-    expect tab.has_text(css(".form-error"), "since 東 “east” and 同 “same” changed")
-    expect tab.texts(css(".offer .hanzi")) == ["風", "空"] and meeting.published() == "東"
-    tab.click("Publish")
-    expect meeting.published() == "東空"
-  })
-}
-
-test "a ticked character that's taken out stops them all once, and is published by itself" {
-  set_time_limit(2m)
-  play(() => {
-    meeting = meeting_with_stray()
-    (ed, same) = (meeting.editor, meeting.character("同"))
-    enter(meeting.scholars[2], meeting.character("弓"), "k juwŋ 平")
-    meeting.close()
-    tab = ed.open_tab(meeting.address())
-    tab.click("Publish together")
-    expect tab.is_visible("3 ticked")
-    outdated = meeting.publishing(["東", "同"])
-    _ = signed_in("admin").send(meeting.taking_out("同"))
-    expect ed.send(outdated) fails e and e.message == "同 “same” is no longer in the round."
-    wait(each(0s, 15s))
-    tab.click("Publish")
-    expect tab.has_text(css(".form-error"), "since 同 “same” changed") and meeting.published() == ""
-    tab.click("Publish")
-    expect meeting.published() == "東弓" and spellings(ed, same) == ["s1: d uwŋ 平"]
-
-    expect open_round(ed, ["同→same"]) fails e and e.message.contains("already has a reading")
-    tab.visit("/characters/{same}")
-    tab.click("Publish an edition")
-    tab.click("Publish")
-    expect tab.is_visible("Edition 1 · Both counts agree")
-  })
-}
-
-test "a ticked character that's taken out is named, even if its round went with it" {
-  play(() => {
-    lone = new_meeting().another(["江→river"])
-    enter(lone.scholars[0], lone.character("江"), "k æwŋ 平")
-    lone.close()
-    tab = signed_in("admin").open_tab(lone.address())
-    tab.click("Publish together")
-    _ = lone.editor.send(lone.taking_out("江"))
-    tab.click("Publish")
-    expect tab.screen().contains("Nothing was published, since 江 “river” changed")
-    expect lone.published() == ""
   })
 }
 
