@@ -12,7 +12,9 @@ import ./people { invited }
 import ./publishing { Docket }
 import ./readings
 import ./rounds
-import ./scenes { add_character, enter, id_of_character, proposal_of, publish_as, withdraw, word_of }
+import ./scenes {
+  add_character, enter, id_of_character, proposal_of, publish_as, withdraw, word_of,
+}
 import ./worksheet
 
 // This finds each export by itself, and fails if a user can see or change what's another's, or use

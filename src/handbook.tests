@@ -4,7 +4,9 @@ import server/scenarios
 import ../share/edition { Choice }
 import ./account { joined }
 import ./main { play }
-import ./scenes { add_character, busy_group, enter, paradox, publish_as, study, tied_tone, tied_wholes, withdraw }
+import ./scenes {
+  add_character, busy_group, enter, paradox, publish_as, study, tied_tone, tied_wholes, withdraw,
+}
 
 with scenarios, test_tabs
 

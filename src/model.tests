@@ -10,7 +10,9 @@ import ./handbook
 import ./main { play }
 import ./meetings { new_meeting, typed }
 import ./publishing
-import ./scenes { docket, enter, paradox, proposal_of, spellings, study, tied_tone, tied_wholes, withdraw }
+import ./scenes {
+  docket, enter, paradox, proposal_of, spellings, study, tied_tone, tied_wholes, withdraw,
+}
 
 const scholar_names: [Str] = ["ann", "bo", "cy", "di", "eve"]
 const on_offer: [Str] = ["k ang 平", "g ang 平", "k eng 上", "g ang 上"]

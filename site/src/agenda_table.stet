@@ -4,10 +4,11 @@ import ../../share/count
 import ../../share/edition { Method }
 import ../../share/reading { Ballot, Reading }
 import ../../src/agenda { Item }
-import ./character_cells { Headword, VerdictBadge }
+import ./headword { Headword }
 import ./standing { LookalikeWarning }
 import ./syllable { Outcome }
 import ./take_out { Leaver, TakeOutButton, take_out_columns }
+import ./verdict_badge { VerdictBadge }
 
 pub view AgendaTable(items: List<Item>, may_take_out: Bool, on.take_out: Leaver) {
   live columns = [

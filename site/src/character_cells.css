@@ -1,2 +1,1 @@
 .publication { display: inline-flex; flex-wrap: wrap; align-items: center; gap: 0.35rem 0.6rem }
-.meaning { font: 1.15rem var(--font-heading) }

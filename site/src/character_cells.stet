@@ -1,54 +1,53 @@
-// The columns of the list of characters.
+// The rows and columns of the list of characters, and what each cell draws.
 import fields
-import unicode
 import extra/data_table { Column, FilterOption, column }
 import ../../share/count { Verdict }
-import ../../share/look { look_of }
 import ../../share/word { Period, Word }
 import ../../src/overview { Listed, Published }
-import ./glyph { Glyph }
+import ./character_search { SoughtForm, matching_forms }
+import ./headword { Headword }
 import ./syllable { Outcome }
+import ./verdict_badge { VerdictBadge, verdict_label }
 
-// A character as the table has it. The table's search only compares text, so `searched_as` has any
-// words of the search that are forms of this character.
+// A character as the table has it. The table searches these fields, and not what's drawn.
 pub data Row {
   key id: Text,
   word: Word,
-  searched_as: Text,
+  matching_forms: Text,  // character_search.stet explains this.
   reading_count: Int?,
-  verdict: Verdict?,  // This is sorted by, and `standing` is searched.
-  standing: Text,
+  is_sealed: Bool,
+  verdict: Verdict?,  // "Counts today" is sorted by this.
+  standing: Text,     // What "Counts today" says, which is searched.
   published: Published?,
 }
 
 pub Row is fields.Fields
 
-// The words of a search that could be a character, each with its look.
-pub fn forms_in(search: Str) -> List<(Text, Text)> {
-  words = unicode.words(search).filter(word => not word.is_ascii())
-  words.map(word => (Text(word), look_of(word)))
-}
-
-pub fn row_of(listed: Listed, forms: [(Text, Text)]) -> Row {
+pub fn row_of(listed: Listed, sought: [SoughtForm]) -> Row {
   Listed { id, word, reading_count, is_sealed, verdict, published, .. } = listed
-  own_forms = forms.filter(((_, look)) => look == look_of(word.glyph))
-  searched_as = own_forms.map(((form, _)) => form).join(" ")
-  standing = if is_sealed { "Sealed" } else if verdict is some(it) { label(it) } else { "" }
-  Row { id, word, searched_as, reading_count, verdict, standing, published }
+  Row {
+    id,
+    word,
+    matching_forms: matching_forms(sought, word.glyph),
+    reading_count,
+    is_sealed,
+    verdict,
+    standing: standing_of(listed),
+    published,
+  }
 }
 
-table label(verdict: Verdict) -> Str {
-  :no_readings => "None yet"
-  :agreed      => "Agree"
-  :split       => "Differ"
-  :tied        => "Tied"
+// A member is shown nothing for an unpublished character.
+fn standing_of(listed: Listed) -> Text {
+  if listed.is_sealed { return "Sealed" }
+  if listed.verdict is some(verdict) { verdict_label(verdict) } else { "" }
 }
 
 pub fn columns() -> List<Column> {
   periods = Period.all.map(period => FilterOption { value: period.name, label: period.label })
   [
     column("word.meaning", "Character", cell_class: "wrap", also_shows: [
-      "word.glyph", "searched_as",
+      "word.glyph", "matching_forms",
     ]),
     column("word.period", "Period", options: periods),
     column("reading_count", "Readings"),
@@ -64,29 +63,12 @@ pub view Cell(row: Row, field: Str) {
     "reading_count" => if row.reading_count is some(count) {
       <span class="reading-count">"{count}"</span>
     }
-    "verdict" => if row.verdict is some(verdict) {
-      <VerdictBadge verdict={verdict}/>
-    } else if row.standing != "" {
+    "verdict" => if row.is_sealed {
       <span class="verdict status">{row.standing}</span>
+    } else if row.verdict is some(verdict) {
+      <VerdictBadge verdict={verdict}/>
     }
     else => <span class="publication"><Publication published={row.published}/></span>
-  }
-}
-
-// In a table, this makes the whole row a link to the character's screen.
-pub view Headword(id: Str, word: Word) {
-  <a class="row-link headword" href="/characters/{id}">
-    <Glyph text={word.glyph}/>
-    <span class="meaning">{word.meaning}</span>
-  </a>
-}
-
-pub view VerdictBadge(verdict: Verdict) {
-  match verdict {
-    :no_readings => <span class="verdict muted">{label(verdict)}</span>
-    :agreed => <span class="verdict status success">{label(verdict)}</span>
-    :split => <span class="verdict status danger">{label(verdict)}</span>
-    :tied => <span class="verdict status warning">{label(verdict)}</span>
   }
 }
 

@@ -3,8 +3,9 @@ import icons { Icon }
 import extra/data_table { DataTable, Query }
 import widgets/tabs
 import ../../src/overview { Listed }
-import ./character_cells { Cell, columns, forms_in, row_of }
+import ./character_cells { Cell, columns, row_of }
 import ./character_forms { NewCharacterDialog }
+import ./character_search { sought_forms }
 import ./layout { Shell }
 
 // The tabs above the list.
@@ -43,9 +44,9 @@ view CharactersScreen(
     page_size: @page_size,
   }
 
-  live forms = forms_in(@search)
+  live sought = sought_forms(@search)
   live shelved = @group.characters.filter(listed => @show.holds(listed))
-  live rows = @shelved.map(listed => row_of(listed, @forms))
+  live rows = @shelved.map(listed => row_of(listed, @sought))
   live table = data_table.table(
     @rows,
     row => row.id,

@@ -7,7 +7,7 @@ import ../../src/agenda { Item }
 import ../../src/round_views { RoundView, Turnout }
 import ../../src/rounds
 import ./agenda_table { AgendaTable }
-import ./character_cells { Headword }
+import ./headword { Headword }
 import ./layout { Shell }
 import ./publish_together { PublishTogetherDialog, offers }
 import ./take_out { Leaver, TakeOutButton, TakeOutDialog, take_out_columns }

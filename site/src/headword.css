@@ -1,0 +1,1 @@
+.meaning { font: 1.15rem var(--font-heading) }
