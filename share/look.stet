@@ -1,6 +1,7 @@
 // What a text looks like, to find those that a reader could take for each other.
 import unicode
 import ./visible { is_invisible }
+import ./word { Word }
 
 // The result is only for comparing. A reader can't see an invisible character, or tell one kind of
 // space from another.
@@ -21,10 +22,21 @@ pub fn look_of(text: Str) -> Text {
   look.words().list().join(" ")
 }
 
-// Within a period, two words that have the same look are one word.
+// This defines "the same word": within a period, two words that have the same look are one.
 pub type WordLook = (Text, Text)
 
 pub fn look_of_word(glyph: Str, meaning: Str) -> WordLook { (look_of(glyph), look_of(meaning)) }
+
+// A quicker way to compare `look_of_word`s, which skips the meanings where the forms differ.
+pub fn is_same_word(a: Word, b: Word) -> Bool {
+  claim result
+    == (a.period == b.period
+      and look_of_word(a.glyph, a.meaning) == look_of_word(b.glyph, b.meaning))
+
+  a.period == b.period
+    and look_of(a.glyph) == look_of(b.glyph)
+    and look_of(a.meaning) == look_of(b.meaning)
+}
 
 // Unicode's spaces, the blank of Braille, and Hangul's fillers.
 fn leaves_a_gap(char: Char) -> Bool {

@@ -2,11 +2,11 @@
 import calls { Edit }
 import server/backend { Tx, User }
 import ../share/edition { Edition }
+import ../share/look { is_same_word }
 import ../share/reading { Ballot, Proposal }
 import ../share/visible { says_something }
 import ../share/word { Sources, Word }
 import ./access
-import ../share/look { look_of }
 import ./lookalikes
 import ./lookalikes { Lookalikes }
 import ./state { Character, State }
@@ -63,6 +63,8 @@ export query one(user: User, db: State, id: Text) -> Dossier {
 export mutation add(edit db: State, edit tx: Tx, word: Word, sources: Sources) -> Text {
   access.permit(tx.role, :keep_characters)
   if not says_something(word.meaning) { fail calls.invalid("Give its meaning.") }
+
+  // Two rows that look the same would divide the scholars' readings between them.
   if db.characters.all().values().any(other => is_same_word(other.word, word)) {
     fail calls.invalid("That character is already listed with this meaning and period.")
   }
@@ -70,14 +72,6 @@ export mutation add(edit db: State, edit tx: Tx, word: Word, sources: Sources) -
   id = tx.new_id()
   db.characters.insert(id, Character { word, sources })
   id
-}
-
-// Two rows that look the same would divide the scholars' readings between them. This is
-// `look_of_word`'s comparison, but skips the meanings where the forms differ.
-fn is_same_word(a: Word, b: Word) -> Bool {
-  a.period == b.period
-    and look_of(a.glyph) == look_of(b.glyph)
-    and look_of(a.meaning) == look_of(b.meaning)
 }
 
 export mutation set_sources(
