@@ -108,144 +108,65 @@ pub State is saved_state.Stored {
   staff_role = Role.admin.rank  // The lowest rank for an export that takes `Staff`.
 
   // This runs after every change, whichever mutation, job or sign-up made it. If a rule is broken,
-  // nothing is saved.
+  // nothing is saved. Most of the rules are below, in a function for each subject.
+  //
+  // Every rule and invariant is checked as the server runs, and most are proved too:
+  // - `keeps_rule` makes the check. The `proved require` after it never runs, but has `stet prove`
+  //   show that no change in this program can fail it. Write a new rule this way.
+  // - `guard_rule` makes only the check. It's for a rule that has no proof, and its comment says
+  //   why.
   fn rules(before: State, after: State, edit tx: saved_state.Tx) {
-    State { names, characters, proposals, editions, rounds, places } = after
+    // A new table won't compile until it's listed here, as a reminder to give it rules.
+    State { names, characters: _, proposals: _, editions: _, rounds: _, places: _ } = after
 
-    only_own_name = names.all_changes(before.names, (member_id, _, _) => member_id == tx.user_id)
-    tx.guard_rule(
+    // Keep a `proved require` in this function itself. Only then are those below proved of each
+    // mutation, and not of any two states at all.
+    by_owner_or_admin = tx.keeps_rule(
       "only an admin can set someone else's name",
-      only_own_name or tx.role >= Role.admin.rank,
+      names.all_changes(before.names, (member_id, _, _) => member_id == tx.user_id)
+        or tx.role >= Role.admin.rank,
     )
+    proved require by_owner_or_admin
 
-    is_editor = tx.role == Role.editor.rank or tx.role == Role.admin.rank
-    by_editor = characters.all_changes(before.characters, (_, _, _) => is_editor)
-    kept_by_editor = tx.keeps_rule("only an editor keeps the list of characters", by_editor)
-    proved require kept_by_editor
-
-    same_word = characters.all_changes(before.characters, (_, was, now) => {
-      was is none or now is none or was?.word == now?.word
-    })
-
-    kept_same_word = tx.keeps_rule("a character's form, meaning and period don't change", same_word)
-    proved require kept_same_word
-
-    stays_listed = characters.all_changes(
-      before.characters,
-      (id, _, now) => now is not none or not after.is_in_use(id),
-    )
-    kept_listed = tx.keeps_rule("a character that's in use isn't removed", stays_listed)
-    proved require kept_listed
-
-    by_its_scholar = proposals.all_changes(before.proposals, (key, _, _) => {
-      key.1 == tx.user_id and tx.role == Role.scholar.rank
-    })
-
-    kept_readings =
-      tx.keeps_rule("only its scholar enters, alters or removes a reading", by_its_scholar)
-    proved require kept_readings
-
-    stays_as_it_was = editions.all_old_rows(before.editions, _ => false)
-    kept_editions = tx.keeps_rule("an edition is never changed or removed", stays_as_it_was)
-    proved require kept_editions
-
-    is_signed = editions.all_new_values(
-      before.editions,
-      saved => saved.editor_id,
-      id => id == tx.user_id and is_editor,
-    )
-    kept_signed = tx.keeps_rule("only an editor publishes", is_signed)
-    proved require kept_signed
-
-    is_credited = editions.all_changes(before.editions, (_, _, now) => {
-      saved = now else return true
-      names.get(tx.user_id) == saved.edition.editor and saved.edition.published_at == tx.now
-    })
-
-    kept_credited = tx.keeps_rule("an edition says who published it, and when", is_credited)
-    proved require kept_credited
-
-    is_complete = editions.all_changes(before.editions, (key, _, now) => {
-      saved = now else return true
-      saved.edition.ballots == ballot_box.open(proposals, names, key.0)
-    })
-
-    kept_complete = tx.keeps_rule("an edition holds every reading as it stood", is_complete)
-    proved require kept_complete
-
-    is_counted = editions.all_new_values(
-      before.editions,
-      saved => saved.edition,
-      edition_rules.follows_a_count,
-    )
-    kept_counted = tx.keeps_rule("an edition follows one of the counts", is_counted)
-    proved require kept_counted
-
-    is_explained =
-      editions.all_new_values(before.editions, saved => saved.edition, edition_rules.is_explained)
-    kept_explained = tx.keeps_rule("unless the counts agree, there's a reason", is_explained)
-    proved require kept_explained
-
-    rounds_by_editor = rounds.all_changes(before.rounds, (_, _, _) => is_editor)
-      and places.all_changes(before.places, (_, _, _) => is_editor)
-    kept_rounds = tx.keeps_rule("only an editor keeps the rounds", rounds_by_editor)
-    proved require kept_rounds
-
-    joins_unread = places.all_changes(before.places, (id, was, _) => {
-      was is not none or not after.is_in_use(id)
-    })
-
-    tx.guard_rule("a character that's in use doesn't join a round", joins_unread)
-
-    stays_in_place = places.all_changes(before.places, (_, was, now) => was is none or now is none)
-    kept_in_place = tx.keeps_rule("a character keeps its place until it leaves", stays_in_place)
-    proved require kept_in_place
-
-    leaves_unread = places.all_changes(before.places, (id, _, _) => {
-      not before.is_sealed(id) or not after.is_in_use(id)
-    })
-
-    kept_sealed = tx.keeps_rule("a character with a sealed reading doesn't leave", leaves_unread)
-    proved require kept_sealed
-
-    only_closes = rounds.all_changes(before.rounds, (_, was, now) => match (was, now) {
-      (some(earlier), some(later)) => later == Round { ..earlier, is_closed: true }
-      (none, some(opened)) => not opened.is_closed
-      else => true
-    })
-
-    kept_closed = tx.keeps_rule("a round begins open, and changes only by closing", only_closes)
-    proved require kept_closed
-
-    is_unsealed = editions.all_changes(before.editions, (key, _, _) => not after.is_sealed(key.0))
-    kept_seal = tx.keeps_rule("a sealed character isn't published", is_unsealed)
-    proved require kept_seal
+    check_characters(before, after, edit tx)
+    check_readings(before, after, edit tx)
+    check_publishing(before, after, edit tx)
+    check_edition_contents(before, after, edit tx)
+    check_rounds(before, after, edit tx)
+    check_seal(before, after, edit tx)
   }
 
   // These run after every change too, and on all the rows that another build has saved.
   fn invariants(before: State, after: State, edit checks: saved_state.Checks) {
     State { characters, proposals, editions, rounds, places, .. } = after
 
-    has_character =
-      proposals.all_changes(before.proposals, (key, _, now) => now is none or characters.has(key.0))
-    kept_character = checks.keeps_rule("a reading is of a listed character", has_character)
-    proved require kept_character
+    has_character = checks.keeps_rule(
+      "a reading is of a listed character",
+      proposals.all_changes(
+        before.proposals,
+        (key, _, now) => now is none or characters.has(key.0),
+      ),
+    )
+    proved require has_character
 
-    matches_key = editions.all_changes(before.editions, (key, _, now) => {
-      now is none or now?.edition.number == key.1
-    })
-
-    kept_number = checks.keeps_rule("an edition is saved under its own number", matches_key)
-    proved require kept_number
+    matches_key = checks.keeps_rule(
+      "an edition is saved under its own number",
+      editions.all_changes(before.editions, (key, _, now) => {
+        now is none or now?.edition.number == key.1
+      }),
+    )
+    proved require matches_key
 
     // Keys are distinct, so numbers that all lie between 1 and their count leave no gap.
-    has_no_gap = editions.all_changes(before.editions, (key, _, now) => {
-      now is not none and 1 <= key.1 <= editions.count_under(key.0)
-    })
+    has_no_gap = checks.keeps_rule(
+      "editions are numbered from 1, with no gap",
+      editions.all_changes(before.editions, (key, _, now) => {
+        now is not none and 1 <= key.1 <= editions.count_under(key.0)
+      }),
+    )
+    proved require has_no_gap
 
-    kept_in_order = checks.keeps_rule("editions are numbered from 1, with no gap", has_no_gap)
-    proved require kept_in_order
-
+    // A proof would have to follow a round's pasted lines, and `rounds.read_joiners` has no claims.
     is_listed = places.all_changes(before.places, (id, _, now) => now is none or characters.has(id))
       and characters.all_changes(
         before.characters,
@@ -253,6 +174,7 @@ pub State is saved_state.Stored {
       )
     checks.guard_rule("a round's characters are listed", is_listed)
 
+    // A proof starts from any saved rows at all, and this only holds if it held before the change.
     has_characters = rounds.all_changes(before.rounds, (id, _, _) => after.is_round_if_filled(id))
       and places.all_old_rows(before.places, place => after.is_round_if_filled(place.round_id))
       and places.all_new_values(before.places, place => place.round_id, id => rounds.has(id))
@@ -261,3 +183,138 @@ pub State is saved_state.Stored {
 }
 
 fn State.is_round_if_filled(self, id: Str) -> Bool { @rounds.has(id) == (@round_size(id) > 0) }
+
+fn is_editor(rank: Int) -> Bool { rank == Role.editor.rank or rank == Role.admin.rank }
+
+fn check_characters(before: State, after: State, edit tx: saved_state.Tx) {
+  by_editor = tx.keeps_rule(
+    "only an editor keeps the list of characters",
+    after.characters.all_changes(before.characters, (_, _, _) => is_editor(tx.role)),
+  )
+  proved require by_editor
+
+  same_word = tx.keeps_rule(
+    "a character's form, meaning and period don't change",
+    after.characters.all_changes(before.characters, (_, was, now) => {
+      was is none or now is none or was?.word == now?.word
+    }),
+  )
+  proved require same_word
+
+  stays_listed = tx.keeps_rule(
+    "a character that's in use isn't removed",
+    after.characters.all_changes(before.characters, (id, _, now) => {
+      now is not none or not after.is_in_use(id)
+    }),
+  )
+  proved require stays_listed
+}
+
+fn check_readings(before: State, after: State, edit tx: saved_state.Tx) {
+  by_its_scholar = tx.keeps_rule(
+    "only its scholar enters, alters or removes a reading",
+    after.proposals.all_changes(before.proposals, (key, _, _) => {
+      key.1 == tx.user_id and tx.role == Role.scholar.rank
+    }),
+  )
+  proved require by_its_scholar
+}
+
+fn check_publishing(before: State, after: State, edit tx: saved_state.Tx) {
+  stays_as_it_was = tx.keeps_rule(
+    "an edition is never changed or removed",
+    after.editions.all_old_rows(before.editions, _ => false),
+  )
+  proved require stays_as_it_was
+
+  is_signed = tx.keeps_rule(
+    "only an editor publishes",
+    after.editions.all_new_values(
+      before.editions,
+      saved => saved.editor_id,
+      id => id == tx.user_id and is_editor(tx.role),
+    ),
+  )
+  proved require is_signed
+
+  is_credited = tx.keeps_rule(
+    "an edition says who published it, and when",
+    after.editions.all_changes(before.editions, (_, _, now) => {
+      saved = now else return true
+      after.names.get(tx.user_id) == saved.edition.editor and saved.edition.published_at == tx.now
+    }),
+  )
+  proved require is_credited
+}
+
+fn check_edition_contents(before: State, after: State, edit tx: saved_state.Tx) {
+  is_complete = tx.keeps_rule(
+    "an edition holds every reading as it stood",
+    after.editions.all_changes(before.editions, (key, _, now) => {
+      saved = now else return true
+      saved.edition.ballots == ballot_box.open(after.proposals, after.names, key.0)
+    }),
+  )
+  proved require is_complete
+
+  is_counted = tx.keeps_rule(
+    "an edition follows one of the counts",
+    after.editions.all_new_values(before.editions, it => it.edition, edition_rules.follows_a_count),
+  )
+  proved require is_counted
+
+  is_explained = tx.keeps_rule(
+    "unless the counts agree, there's a reason",
+    after.editions.all_new_values(before.editions, it => it.edition, edition_rules.is_explained),
+  )
+  proved require is_explained
+}
+
+fn check_rounds(before: State, after: State, edit tx: saved_state.Tx) {
+  by_editor = tx.keeps_rule(
+    "only an editor keeps the rounds",
+    after.rounds.all_changes(before.rounds, (_, _, _) => is_editor(tx.role))
+      and after.places.all_changes(before.places, (_, _, _) => is_editor(tx.role)),
+  )
+  proved require by_editor
+
+  // A proof would have to follow a round's pasted lines, and `rounds.read_joiners` has no claims.
+  tx.guard_rule(
+    "a character that's in use doesn't join a round",
+    after.places.all_changes(before.places, (id, was, _) => {
+      was is not none or not after.is_in_use(id)
+    }),
+  )
+
+  stays_in_place = tx.keeps_rule(
+    "a character keeps its place until it leaves",
+    after.places.all_changes(before.places, (_, was, now) => was is none or now is none),
+  )
+  proved require stays_in_place
+}
+
+fn check_seal(before: State, after: State, edit tx: saved_state.Tx) {
+  leaves_unread = tx.keeps_rule(
+    "a character with a sealed reading doesn't leave",
+    after.places.all_changes(before.places, (id, _, _) => {
+      not before.is_sealed(id) or not after.is_in_use(id)
+    }),
+  )
+  proved require leaves_unread
+
+  only_closes = tx.keeps_rule(
+    "a round begins open, and changes only by closing",
+    after.rounds.all_changes(before.rounds, (_, was, now) => match (was, now) {
+      (some(earlier), some(later)) => later == Round { ..earlier, is_closed: true }
+      (none, some(opened)) => not opened.is_closed
+      else => true
+    }),
+  )
+  proved require only_closes
+
+  is_unsealed = tx.keeps_rule(
+    "a sealed character isn't published",
+    after.editions.all_changes(before.editions, (key, _, _) => not after.is_sealed(key.0)),
+  )
+  proved require is_unsealed
+}
