@@ -1,6 +1,7 @@
 import unicode
 
-// The page has its own short table, so that it needn't download Unicode's.
+// visible.stet lists these itself, since what a saved type accepts mustn't change with Unicode's
+// tables. This checks its lists against them.
 test "every space, control, format character, ignorable and placeholder is invisible" {
   var missed = List<Text>()
   for code in 0..0xf0000 {

@@ -1,10 +1,10 @@
 // Signing in, and a user's own account. Nobody joins by themselves: an admin invites them.
 import calls { Edit }
 import server/backend { Password, Session, Tx, User }
+import ../share/look { look_of }
 import ../share/roles
 import ../share/roles { Role }
 import ../share/visible { is_invisible, says_something }
-import ../share/look { look_of }
 import ./state { database, State }
 
 pub type UserName = state.UserName

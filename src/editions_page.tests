@@ -2,9 +2,9 @@
 import calls { Edit }
 import test_tabs { css }
 import server/scenarios
+import ../share/edition { Choice }
 import ./account { joined }
 import ./main { play }
-import ../share/edition { Choice }
 import ./scenes { enter, paradox, study, tied_tone, tied_wholes, withdraw }
 
 with scenarios, test_tabs

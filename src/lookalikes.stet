@@ -2,9 +2,9 @@
 // lets the scholars notice.
 import fields
 import ../share/count
+import ../share/look { look_of }
 import ../share/plurality { ranked }
 import ../share/reading { Ballot, Slot }
-import ../share/look { look_of }
 
 pub data Lookalikes { slot: Slot, spellings: List<Text> }
 

@@ -1,10 +1,10 @@
 // Rounds, in which the group works through many characters for one meeting.
 import calls
 import server/backend { Tx, User }
+import ../share/look { WordLook, look_of_word }
 import ../share/visible { says_something }
 import ../share/word { Glyph, Meaning, Period, Word }
 import ./access
-import ../share/look { WordLook, look_of_word }
 import ./paste
 import ./paste { BadLine, Line }
 import ./state { Character, Place, Round, State, Title }

@@ -3,10 +3,10 @@ import calls { CallError, Edit }
 import server/backend { Tx, User }
 import server/private_rows { Private }
 import ../share/cells { Cells }
+import ../share/look { look_of_word }
 import ../share/reading { Proposal }
 import ../share/word { Word }
 import ./access
-import ../share/look { look_of_word }
 import ./paste
 import ./paste { BadLine }
 import ./readings
@@ -86,7 +86,8 @@ fn save_row(user: User, edit db: State, edit tx: Tx, round_id: Str, id: Text, ro
 // What a pasted line puts in a row. `evidence` is none if the line has no cell for it.
 pub data Filling { id: Text, initial: Text, final: Text, tone: Text, evidence: Text? }
 
-// This saves nothing. It's on the server since words are compared by Unicode's tables.
+// This saves nothing. It reads the lines as opening a round does, and finds their rows in the round
+// as it is now.
 export query read_paste(user: User, db: State, id: Text, pasted: Text) -> List<Filling> {
   access.permit(user.role, :vote)
   ids = Map.of(access.round_words(db, user, id), ((character_id, word)) => {

@@ -4,8 +4,8 @@ import ../../share/count
 import ../../share/edition { Method }
 import ../../share/reading { Ballot, Reading }
 import ../../src/agenda { Item }
+import ./counts_today { LookalikeWarning }
 import ./headword { Headword }
-import ./standing { LookalikeWarning }
 import ./syllable { Outcome }
 import ./take_out { Leaver, TakeOutButton, take_out_columns }
 import ./verdict_badge { VerdictBadge }

@@ -11,12 +11,12 @@ import ../../src/publishing { Docket }
 import ../../src/readings
 import ./ballot_table { BallotTable }
 import ./character_forms { SourcesDialog }
+import ./counts_today { CountsToday }
 import ./edition_card { EditionCard }
 import ./glyph { Glyph }
 import ./layout { Shell }
 import ./own_reading { OwnReading }
 import ./publish_dialog { PublishDialog }
-import ./standing { Standing }
 
 view CharacterScreen(id: Text) at "/characters/{id}" in Shell {
   live dossier = await Server.characters.one(id)
@@ -43,7 +43,7 @@ view CharacterScreen(id: Text) at "/characters/{id}" in Shell {
   }
   if @dossier.may_vote { <OwnReading dossier={@dossier}/> }
   if @dossier.ballots is some(ballots) {
-    <Standing ballots={ballots} lookalikes={@dossier.lookalikes} awaited={@awaited}/>
+    <CountsToday ballots={ballots} lookalikes={@dossier.lookalikes} awaited={@awaited}/>
   } else if @dossier.round is some(round) {
     <Sealed round={round} awaited={@awaited}/>
   } else {

@@ -29,7 +29,7 @@ view PeopleScreen() at "/people" in Shell {
   <data_table.Table table={@table} label="People">
     view cell(person, field) {
       match field {
-        "role" => <Standing person={person}/>
+        "role" => <RoleAndBadges person={person}/>
         "actions" => if person.may_change { <PersonMenu person={person}/> }
         else => "{@table.cell_text(person, field)}"
       }
@@ -48,7 +48,7 @@ view PeopleScreen() at "/people" in Shell {
   </div>
 }
 
-view Standing(person: Person) {
+view RoleAndBadges(person: Person) {
   <span class="row">
     {person.role.label}
     if person.is_invited { <span class="badge">"Invited"</span> }

@@ -5,11 +5,11 @@ import widgets/toasts
 import ../../share/count
 import ../../src/agenda { Item }
 import ./choice_box { ChoiceBox }
+import ./counts_today { LookalikeWarning }
 import ./edition_card { MinorityNote, Supporters }
 import ./form_dialog { FormDialog }
 import ./glyph { Glyph }
 import ./refusals { problems_by_id }
-import ./standing { LookalikeWarning }
 import ./syllable { Outcome }
 import ./ticks { Ticks }
 

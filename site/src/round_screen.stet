@@ -67,7 +67,7 @@ view CloseButton(id: Str) {
     // The screen may be behind, and this can't be undone.
     round = await Server.round_views.one(id)
     late = round.progress.filter(it => it.entered < round.characters.size).map(it => it.scholar)
-    standing = match late.size {
+    who_is_late = match late.size {
       0 => "Every scholar has finished."
       1 => "{late[0]} hasn't finished."
       else => "{locale.list(late)} haven't finished."
@@ -75,7 +75,7 @@ view CloseButton(id: Str) {
 
     if await dialog.confirm(
       "Close this round for good?",
-      detail: "{standing} Scholars and editors will see all of its readings.",
+      detail: "{who_is_late} Scholars and editors will see all of its readings.",
       accept: "Close it",
       is_destructive: true,
     ) {

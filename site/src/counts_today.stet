@@ -6,7 +6,7 @@ import ../../src/lookalikes { Lookalikes }
 import ./ballot_table { BallotTable }
 import ./two_counts { TwoCounts, headline }
 
-pub view Standing(ballots: List<Ballot>, lookalikes: List<Lookalikes>, awaited: List<Text>) {
+pub view CountsToday(ballots: List<Ballot>, lookalikes: List<Lookalikes>, awaited: List<Text>) {
   if ballots.is_empty() {
     <div class="empty">
       <h2>{headline(:no_readings)}</h2>
