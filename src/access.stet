@@ -1,5 +1,6 @@
-// Who may see and do what. Queries and mutations get their rows from these functions, and don't
-// test the user themselves.
+// Who may see and do what. Queries and mutations don't test the user themselves, and get any
+// reading or round that they show from these functions. Once `permit` has passed, a mutation may
+// look in the tables to see whether its change fits, as in finding a word that's already listed.
 import calls
 import server/backend { User }
 import server/private_rows { Private }
@@ -139,4 +140,10 @@ pub fn round_of(db: State, user: User, character_id: Str) -> (Text, Round)? {
   if not may(user.role, :see_rounds) { return none }
   place = try db.places.get(character_id)
   (place.round_id, try db.rounds.get(place.round_id))
+}
+
+// A character may have left its round since a screen showed it, or be in another by now.
+pub fn is_in_round(db: State, rank: Int, round_id: Str, character_id: Str) -> Bool {
+  permit(rank, :see_rounds)
+  db.places.get(character_id)?.round_id == round_id
 }

@@ -120,7 +120,7 @@ fn publish_first(user: User, edit db: State, edit tx: Tx, round_id: Str, id: Tex
       and is_published_as_seen(db.editions.row((id, 1)), seen))
   claim db.editions.differs_only_at((old db).editions, (id, 1))
 
-  if db.places.get(id)?.round_id != round_id {
+  if not access.is_in_round(db, tx.role, round_id, id) {
     name = db.characters.get(id)?.word.named() else "A ticked character"
     fail calls.invalid("{name} is no longer in the round.")
   }

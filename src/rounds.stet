@@ -89,7 +89,7 @@ export mutation take_out(
   }
 
   access.permit(tx.role, :keep_rounds)
-  if db.places.get(character_id)?.round_id != id {
+  if not access.is_in_round(db, tx.role, id, character_id) {
     fail calls.not_found("That character has already left this round.")
   }
 

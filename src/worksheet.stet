@@ -70,7 +70,7 @@ spec fn is_saved(db: State, id: Str, scholar_id: Str, cells: Cells) -> Bool {
 
 // This goes through the mutation for one character, so it can't save what that would refuse.
 fn save_row(user: User, edit db: State, edit tx: Tx, round_id: Str, id: Text, row: TypedRow) {
-  if db.places.get(id)?.round_id != round_id {
+  if not access.is_in_round(db, tx.role, round_id, id) {
     fail calls.invalid(
       "This character is no longer in the round. Clear its row to save the others."
     )
