@@ -38,10 +38,8 @@ pub fn chosen_reading(ballots: [Ballot], choice: Choice) -> Reading? {
 
 // Returns why this can't be published, or none if it can.
 pub fn refusal(ballots: [Ballot], choice: Choice) -> Str? {
-  // Where the counts differ, the editor may publish either, and can't dodge the decision.
-  claim if count.verdict(ballots) is :split { (result is none) == (choice is not :unresolved) }
-
-  // Any count's winner may be published, and "unresolved" takes a tie among actual readings.
+  // Any count's winner may be published, and "unresolved" takes a tie among actual readings. So
+  // where the counts differ, the editor may publish either, and can't dodge the decision.
   spec whole = count.whole(ballots)
   spec assembled = count.assembled(ballots)
   claim (result is none) == match choice {
